@@ -1,0 +1,98 @@
+// One firewall rule: what it covers, and how it's written.
+import addr { Addr }
+
+pub type Action = allow | block
+
+// The addresses that a rule covers. A network is saved as its two parts, since those are proved to
+// read back and an `addr.Net` isn't.
+pub type Addresses = anywhere | network(Network)
+
+pub data Network { first: Addr, prefix_length: u8 }
+  where prefix_length <= if first is :v4(_) { 32 } else { 128 }
+
+pub data Ports { low: u16, high: u16 } where low <= high
+
+pub const all_ports = Ports { low: 0, high: 65_535 }
+
+pub data Rule {
+  action: Action,
+  source: Addresses = :anywhere,
+  destination: Addresses = :anywhere,
+  ports: Ports = all_ports,
+}
+
+// Some of a rule's parts: those that an edit sets, or those that a filter asks about.
+pub data Parts {
+  action: Action? = none,
+  source: Addresses? = none,
+  destination: Addresses? = none,
+  ports: Ports? = none,
+}
+
+pub fn Rule.with_parts(self, parts: Parts) -> Rule {
+  Rule {
+    action: parts.action else @action,
+    source: parts.source else @source,
+    destination: parts.destination else @destination,
+    ports: parts.ports else @ports,
+  }
+}
+
+// Whether the rule has the filter's action, and covers some of the traffic that it describes.
+pub fn Rule.passes(self, filter: Parts) -> Bool {
+  (filter.action else @action) == @action
+    and @source.overlaps(filter.source else :anywhere)
+    and @destination.overlaps(filter.destination else :anywhere)
+    and @ports.overlaps(filter.ports else all_ports)
+}
+
+fn Addresses.overlaps(self, other: Addresses) -> Bool {
+  (:network(ours), :network(theirs)) = (self, other) else return true
+  ours.net().overlaps(theirs.net())
+}
+
+fn Ports.overlaps(self, other: Ports) -> Bool { @low <= other.high and other.low <= @high }
+
+fn Network.net(self) -> addr.Net {
+  addr.Net.new(@first, @prefix_length) else panic("a Network's prefix fits its address")
+}
+
+// Reads "any", an address or a network. An IPv4 network in IPv6's mapped form, as servers often log
+// one, is read as IPv4, so that no host has two spellings that match different rules.
+pub fn parse_addresses(word: Str) -> Addresses? {
+  if word == "any" { return :anywhere }
+  net = try addr.parse_net(word)
+  first = net.first.unmapped()
+  mapped_bits = if first == net.first { 0 } else { 96 }
+  :network(Network { first, prefix_length: u8(net.prefix_length - mapped_bits) })
+}
+
+// Reads "any", a port, or a range such as 8000-8080.
+pub fn parse_ports(word: Str) -> Ports? {
+  if word == "any" { return all_ports }
+  (first, last) = word.cut('-')
+  low = try u16.of(try first.to_u64())
+  high = try u16.of(try (last else first).to_u64())
+  if low > high { return none }
+  Ports { low, high }
+}
+
+pub Addresses is Shown {
+  fn text(self) -> Text {
+    :network(network) = self else return "any"
+    net = network.net()
+    if net.first == net.last() { "{net.first}" } else { "{net}" }
+  }
+}
+
+pub Ports is Shown {
+  fn text(self) -> Text {
+    if self == all_ports { "any" } else if @low == @high { "{@low}" } else { "{@low}-{@high}" }
+  }
+}
+
+pub Rule is Shown {
+  fn text(self) -> Text {
+    "{@action.name} from {@source} to {@destination} port {@ports}"
+  }
+}

@@ -1,0 +1,51 @@
+fn addresses(word: Str) -> Addresses { parse_addresses(word) else panic("bad addresses") }
+fn ports(word: Str) -> Ports { parse_ports(word) else panic("bad ports") }
+
+test "addresses are written as they're read" {
+  word = each("any", "10.0.0.1", "10.0.0.0/8", "0.0.0.0/0", "::1", "2001:db8::/32", "::/0")
+  expect "{addresses(word)}" == word
+}
+
+test "a host has one spelling" {
+  expect addresses("10.0.0.1/32") == addresses("10.0.0.1")
+  expect addresses("::ffff:10.0.0.1") == addresses("10.0.0.1")
+  expect addresses("::ffff:10.0.0.0/104") == addresses("10.0.0.0/8")
+  expect addresses("::ffff:0:0/96") == addresses("0.0.0.0/0")
+}
+
+test "malformed addresses are refused" {
+  word = each("", "10.0.0", "10.0.0.256", "10.0.0.1/8", "10.0.0.0/33", "::ffff:0:0/95", "host")
+  expect parse_addresses(word) is none
+}
+
+test "ports are written as they're read" (range: Ports) { expect parse_ports("{range}") == range }
+
+test "malformed ports are refused" {
+  expect parse_ports(each("", "-", "1-", "-1", "+1", "65536", "9-8", "1-2-3", "http")) is none
+}
+
+test "an edit sets only the parts that it names" {
+  rule = Rule { action: :allow, source: addresses("10.0.0.0/8"), ports: ports("22") }
+  expect "{rule.with_parts(Parts {})}" == "allow from 10.0.0.0/8 to any port 22"
+  expect "{rule.with_parts(Parts { action: :block, destination: addresses("::1") })}"
+    == "block from 10.0.0.0/8 to ::1 port 22"
+  expect "{rule.with_parts(Parts { source: :anywhere, ports: ports("1-9") })}"
+    == "allow from any to any port 1-9"
+}
+
+test "a filter passes the rules that overlap it" {
+  rule = Rule { action: :allow, source: addresses("10.1.0.0/16"), ports: ports("80-90") }
+  expect rule.passes(Parts {}) and rule.passes(Parts { action: :allow })
+  expect not rule.passes(Parts { action: :block })
+  for word in ["any", "10.0.0.0/8", "10.1.0.0", "10.1.255.255"] {
+    expect rule.passes(Parts { source: addresses(word) })
+  }
+
+  for word in ["10.0.255.255", "10.2.0.0/16", "::/0"] {
+    expect not rule.passes(Parts { source: addresses(word) })
+    expect rule.passes(Parts { destination: addresses(word) })
+  }
+
+  for word in ["80", "90", "1-80", "any"] { expect rule.passes(Parts { ports: ports(word) }) }
+  for word in ["79", "91-99"] { expect not rule.passes(Parts { ports: ports(word) }) }
+}
