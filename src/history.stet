@@ -1,0 +1,45 @@
+// Versions: each publication turns one snapshot of the rules into the next.
+import bytes { Bytes }
+import ./rule_set { Change, RuleSet }
+
+// Version 0 is the empty rule set, before anything is published.
+pub type Version = Int where it >= 0
+
+// Where a version stands in the history.
+pub data Stamp { version: Version = 0, time: Moment = Moment.epoch() }
+
+pub data Publication { stamp: Stamp, changes: List<Change> }
+pub Publication is Bytes { is_saved = true }
+
+// All that a replay knows at one version.
+pub data Snapshot { stamp: Stamp = Stamp {}, rules: RuleSet = rule_set.empty() }
+
+// The point in the history that a query asks about.
+pub type AsOf = latest | version(Version) | time(Moment)
+
+pub data OutOfSequence {}
+
+// Times always rise, even if the clock goes back, so that a new version never changes what stood at
+// the time of an older one.
+pub fn Stamp.next(self, now: Moment) -> Stamp {
+  Stamp { version: @version + 1, time: max(now, @time + 1us) }
+}
+
+pub fn Stamp.follows(self, previous: Stamp) -> Bool {
+  @version - 1 == previous.version and @time > previous.time
+}
+
+// Whether the version had been published by then.
+pub fn AsOf.includes(self, stamp: Stamp) -> Bool {
+  match self {
+    :latest => true
+    :version(version) => stamp.version <= version
+    :time(time) => stamp.time <= time
+  }
+}
+
+// Publishing and replaying both go through here, so they can't disagree.
+pub fn Snapshot.after(take self, publication: Publication) -> Snapshot {
+  if not publication.stamp.follows(@stamp) { fail OutOfSequence {} }
+  Snapshot { stamp: publication.stamp, rules: @rules.after(publication.changes) }
+}
