@@ -1,5 +1,6 @@
 // One firewall rule: what it covers, and how it's written.
 import addr { Addr }
+import bytes { Bytes }
 
 pub type Action = allow | block
 
@@ -28,6 +29,10 @@ pub data Parts {
   destination: Addresses? = none,
   ports: Ports? = none,
 }
+
+pub Addresses is Bytes
+pub Ports is Bytes
+pub Rule is Bytes
 
 pub fn Rule.with_parts(self, parts: Parts) -> Rule {
   Rule {

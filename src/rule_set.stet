@@ -1,4 +1,5 @@
 // The ordered rules, and the change sets that turn one order into the next.
+import bytes { Bytes }
 import ./rule { Parts, Rule }
 
 // A rule keeps its id for life, and no other rule ever gets it.
@@ -12,6 +13,7 @@ pub type RuleSet { pub readonly entries: List<Entry> = [], pub readonly next_id:
 // Ids are handed out at publication, so a change set refers to its own insertions by counting them.
 pub type Ref = published(Id) | inserted(Nth)
 pub type Nth = Int where it >= 1
+pub Ref is Bytes
 
 // A place is next to a rule and not at a number, so it keeps its meaning if others publish first.
 pub type Place = first | last | before(Ref) | after(Ref)

@@ -1,0 +1,33 @@
+// Every stored record is in a frame: its size in 8 bytes, a CRC-32C of that size and the record in
+// 4, and then the record. Numbers are little-endian.
+import crc
+
+pub const header_size = 12
+
+pub fn wrap(record: [u8]) -> List<u8> {
+  var framed = List<u8>()
+  framed.put_le64(u64(record.size))
+  framed.put_le32(checksum(record))
+  framed.extend(record)
+  framed
+}
+
+// The size of the whole frame that begins with this header, if it's no more than `available`.
+pub fn size(header: [u8], available: Size) -> Size? {
+  record_size = try Size.of(try header.le64(0))
+  if record_size > available - header_size { return none }
+  header_size + record_size
+}
+
+// Returns the record, if these bytes are exactly one undamaged frame.
+pub fn unwrap(framed: [u8]) -> [u8]? {
+  if size(framed, framed.size) != framed.size { return none }
+  record = framed[header_size..]
+  if framed.le32(8) != checksum(record) { return none }
+  record
+}
+
+// It covers the size so that a run of zeros isn't a frame.
+fn checksum(record: [u8]) -> u32 {
+  crc.crc32c(crc.crc32c(0, u64(record.size).le_bytes()), record)
+}

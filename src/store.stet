@@ -1,0 +1,156 @@
+// The history on disk. A store is a folder that holds:
+//
+//   log   every publication, in order
+//   head  how much of the log is published
+//
+// A publication is appended to the log and synced, and then takes effect at one instant, when the
+// head is replaced. So bytes past the head's end were never acknowledged and are cut off, and any
+// fault before it is damage. Published bytes never change, so a reader needs only one look at the
+// head to see a fixed history.
+import bytes { Bytes }
+import io
+import ./frame
+import ./history { AsOf, OutOfSequence, Publication, Snapshot, Stamp, Version }
+import ./rule_set { Change, Id, Refusal }
+
+pub data Store { folder: Path }
+
+// A version, and where its publication ends in the log.
+data Mark { stamp: Stamp = Stamp {}, log_size: Size = 0 }
+
+data Head { latest: Mark = Mark {} }
+Head is Bytes { is_saved = true }
+
+pub type Problem =
+  | not_a_store
+  | not_empty
+  | no_such_version(Version)
+  | damaged_head
+  | damaged_log(Version)
+  | unconfirmed(Version, io.Error)
+
+// The history as it stood when it was opened.
+pub type View { folder: Path, head: Head }
+
+// Reads the publications between two marks.
+pub type LogReader { file: io.File, read: Mark, end: Mark }
+
+// What a user is told once a publication is durable.
+pub data Receipt { version: Version, first_new_id: Id, next_id: Id, was_clock_behind: Bool }
+
+pub fn Store.create(self) {
+  io.make_folders(@folder)
+  _lock = io.lock("{@folder}/")
+
+  // An empty log is what an interrupted creation leaves.
+  log = io.open_to_write("{@folder}/log")
+  if log.size() > 0 { fail Problem.not_empty }
+  if io.exists("{@folder}/head") and @read_view().head != Head {} { fail Problem.not_empty }
+  @save_head(Head {})
+}
+
+// This waits for a publication that's under way, which has its time already. Otherwise a query for
+// that time could give one answer now and another later.
+pub fn Store.view(self) -> View {
+  _lock = @lock(is_shared: true)
+  @read_view()
+}
+
+// Checks the changes against the latest rules, and makes them the next version.
+pub fn Store.publish(self, changes: [Change]) -> Receipt {
+  _lock = @lock(is_shared: false)
+  view = @read_view()
+  previous = view.snapshot(:latest)
+  first_new_id = previous.rules.next_id
+
+  now = Clock.now()
+  publication = Publication { stamp: previous.stamp.next(now), changes }
+  next = previous.after(publication) catch OutOfSequence(_) { panic("the next stamp follows") }
+
+  version = next.stamp.version
+  latest = Mark { stamp: next.stamp, log_size: @append(view.head.latest.log_size, publication) }
+  @save_head(Head { latest }) catch e { fail Problem.unconfirmed(version, e) }
+  Receipt {
+    version,
+    first_new_id,
+    next_id: next.rules.next_id,
+    was_clock_behind: now < next.stamp.time - 1us,
+  }
+}
+
+fn Store.lock(self, is_shared: Bool) -> io.Lock {
+  io.lock("{@folder}/", shared: is_shared) catch io.Error { reason: :missing, .. } {
+    fail Problem.not_a_store
+  }
+}
+
+fn Store.read_view(self) -> View {
+  saved = io.read("{@folder}/head") catch io.Error { reason: :missing, .. } {
+    fail Problem.not_a_store
+  }
+
+  record = frame.unwrap(saved) else fail Problem.damaged_head
+  View { folder: @folder, head: bytes.try_decode<Head>(record) else fail Problem.damaged_head }
+}
+
+// Returns the log's new size, once the publication is on the disk.
+fn Store.append(self, published_size: Size, publication: Publication) -> Size {
+  var log = io.open_appender("{@folder}/log")
+  log.cut_to(published_size)
+  log.add(frame.wrap(bytes.encode(publication)))
+  log.sync()
+  log.size
+}
+
+fn Store.save_head(self, head: Head) { io.save("{@folder}/head", frame.wrap(bytes.encode(head))) }
+
+pub fn View.snapshot(self, as_of: AsOf) -> Snapshot {
+  if as_of is :version(version) and version > @head.latest.stamp.version {
+    fail Problem.no_such_version(version)
+  }
+
+  var snapshot = Snapshot {}, log = @log_from(Mark {})
+  while as_of != :version(snapshot.stamp.version) and log.next() is some(publication) {
+    if not as_of.includes(publication.stamp) { break }
+    snapshot = replay(snapshot, publication)
+  }
+
+  snapshot
+}
+
+// What's in the log was accepted once, so a refusal now means that it's damaged.
+pub fn replay(take snapshot: Snapshot, publication: Publication) -> Snapshot {
+  snapshot.after(publication) catch _ { fail Problem.damaged_log(publication.stamp.version) }
+}
+
+fn View.log_from(self, start: Mark) -> LogReader {
+  LogReader { file: io.open("{@folder}/log"), read: start, end: @head.latest }
+}
+
+pub fn LogReader.next(edit self) -> Publication? {
+  if @read == @end { return none }
+  damaged = Problem.damaged_log(@read.stamp.version + 1)
+  header = @file.read_exact(@read.log_size, frame.header_size) else fail damaged
+  remaining = Size.of(@end.log_size - @read.log_size) else fail damaged
+  size = frame.size(header, remaining) else fail damaged
+  framed = @file.read_exact(@read.log_size, size) else fail damaged
+  record = frame.unwrap(framed) else fail damaged
+  publication = bytes.try_decode<Publication>(record) else fail damaged
+  if not publication.stamp.follows(@read.stamp) { fail damaged }
+
+  @read = Mark { stamp: publication.stamp, log_size: @read.log_size + size }
+  publication
+}
+
+pub Problem is Shown {
+  fn text(self) -> Text {
+    match self {
+      :not_a_store => "there is no store here: `init` makes one"
+      :not_empty => "this folder has a history already"
+      :no_such_version(version) => "v{version} hasn't been published"
+      :damaged_head => "the store's head file is damaged"
+      :damaged_log(version) => "the log is damaged at v{version}"
+      :unconfirmed(version, e) => "v{version} may or may not have been published: {e}"
+    }
+  }
+}
