@@ -1,0 +1,69 @@
+import ./rule { Ports }
+
+fn parse(text: Str) -> Statement {
+  [statement] = parse_line(text) else panic("not one statement")
+  statement
+}
+
+fn complaint(text: Str) -> Text {
+  _ = parse_line(text) catch e { return "{e}" }
+  "accepted"
+}
+
+const ssh = Ports { low: 22, high: 22 }
+
+test "changes" {
+  expect parse("insert block") == :change(:insert(Rule { action: :block }, :last))
+  expect parse("insert allow port 22 from any before new2")
+    == :change(:insert(Rule { action: :allow, ports: ssh }, :before(:inserted(2))))
+  expect parse("edit r7 to any block")
+    == :change(:update(:published(7), Parts { action: :block, destination: :anywhere }))
+  expect parse("move r1 after r2") == :change(:move(:published(1), :after(:published(2))))
+  expect parse("\tdelete  r1 ") == :change(:delete(:published(1)))
+}
+
+test "a rule that's printed can be typed back in" {
+  text = "block from 10.0.0.0/8 to 2001:db8::1 port 80-90"
+  expect parse("insert {text}") is :change(:insert(typed, :last)) and "{typed}" == text
+}
+
+test "a query's version or time" {
+  expect parse(each("list", "list at latest")) == :query(:list(:latest, Parts {}))
+  expect parse("list at v0 where port 22") == :query(:list(:version(0), Parts { ports: ssh }))
+  expect parse("list at 1970-01-01T01:00:05+01:00")
+    == :query(:list(:time(Moment.from_seconds(5)), Parts {}))
+}
+
+test "separators and comments" {
+  expect parse_line(each("", " ; ;", "# publish")) == []
+  expect parse_line("discard;publish # ; discard") == [:discard, :publish]
+}
+
+test "a mistake says what was expected" {
+  expect complaint("move r1") == "expected first, last, before or after, but the statement ends"
+  expect complaint("delete 7") == `expected a rule, such as r7 or new1, but found "7"`
+  expect complaint("edit r1 port 1 port 2") == `expected the end of the statement, but found "port"`
+}
+
+test "nothing that's doubtful is guessed at" {
+  line = each(
+    "insert port 22",
+    "insert allow block",
+    "insert allow from 10.0.0.1/8",
+    "edit r1",
+    "edit r1 allow block",
+    "delete r0",
+    "delete new0",
+    "delete r9223372036854775808",
+    "list where",
+    "list at v-1",
+    "list at 2027-01-06",
+    "list at 2027-01-06T09:30:00",
+    "publish now",
+  )
+  expect parse_line(line) fails SyntaxError { .. }
+}
+
+test "no line makes the parser panic" (start: Bool, text: Text) {
+  _ = complaint(if start { "insert allow from {text}" } else { text })
+}
