@@ -123,6 +123,8 @@ pub fn replay(take snapshot: Snapshot, publication: Publication) -> Snapshot {
   snapshot.after(publication) catch _ { fail Problem.damaged_log(publication.stamp.version) }
 }
 
+pub fn View.whole_log(self) -> LogReader { @log_from(Mark {}) }
+
 fn View.log_from(self, start: Mark) -> LogReader {
   LogReader { file: io.open("{@folder}/log"), read: start, end: @head.latest }
 }

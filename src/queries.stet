@@ -1,0 +1,38 @@
+// Answers queries, as the text that's printed.
+import ./history { Snapshot }
+import ./language { Query }
+import ./rule { Parts }
+import ./rule_set { Entry }
+import ./store { View }
+
+pub fn answer(view: View, query: Query) -> Text {
+  match query {
+    :list(as_of, filter) => list(view.snapshot(as_of), filter)
+    :versions => versions(view)
+  }
+}
+
+fn list(snapshot: Snapshot, filter: Parts) -> Text {
+  var rows = "", count = 0
+  for index, entry in snapshot.rules.entries {
+    if not entry.rule.passes(filter) { continue }
+    rows.add(row(index, entry))
+    count += 1
+  }
+
+  total = snapshot.rules.entries.size.with_noun("rule", "rules")
+  summary = if filter == Parts {} { total } else { "{count.with_commas()} of {total}" }
+  "v{snapshot.stamp.version}: {summary}\n{rows}"
+}
+
+fn row(index: Size, entry: Entry) -> Text { "{index + 1} r{entry.id} {entry.rule}\n" }
+
+fn versions(view: View) -> Text {
+  var text = "", log = view.whole_log()
+  while log.next() is some(publication) {
+    changes = publication.changes.size.with_noun("change", "changes")
+    text.add("v{publication.stamp.version} {publication.stamp.time} {changes}\n")
+  }
+
+  text
+}

@@ -1,0 +1,69 @@
+// One user's run of statements. The change set being gathered is only in memory, so it vanishes
+// with the process, and no lock is held while it's gathered.
+import io
+import ./language { Statement }
+import ./queries
+import ./rule_set { Change }
+import ./store { Receipt, Store }
+
+pub type Session { store: Store, pending: List<Change> = [] }
+
+pub type Problem =
+  | nothing_to_publish
+  | left_unpublished(count: Size)
+  | receipt_lost(Receipt, io.Error)
+
+pub fn Session.new(store: Store) -> Session { Session { store } }
+
+pub fn Session.run_line(edit self, line: Str) {
+  for statement in language.parse_line(line) { @run(statement) }
+}
+
+// Fails if changes were forgotten, so that a script doesn't take them for published.
+pub fn Session.finish(take self) {
+  if not @pending.is_empty() { fail Problem.left_unpublished(@pending.size) }
+}
+
+fn Session.run(edit self, statement: Statement) {
+  match statement {
+    :change(change) => @pending.push(change)
+    :publish => @publish()
+    :discard => @pending.clear()
+    :query(query) => io.write_stdout(queries.answer(@store.view(), query))
+  }
+}
+
+fn Session.publish(edit self) {
+  if @pending.is_empty() { fail Problem.nothing_to_publish }
+  acknowledge(@store.publish(replace(edit @pending, [])))
+}
+
+fn acknowledge(receipt: Receipt) {
+  io.write_stdout("{describe(receipt)}\n") catch e { fail Problem.receipt_lost(receipt, e) }
+  if receipt.was_clock_behind {
+    io.print_error(
+      "rulehist: warning: the clock is behind the history, so this version is dated just after "
+        + "the one before it"
+    )
+  }
+}
+
+fn describe(receipt: Receipt) -> Text {
+  inserted = match receipt.next_id - receipt.first_new_id {
+    0 => ""
+    1 => ", inserting r{receipt.first_new_id}"
+    else => ", inserting r{receipt.first_new_id} to r{receipt.next_id - 1}"
+  }
+
+  "published v{receipt.version}{inserted}"
+}
+
+pub Problem is Shown {
+  fn text(self) -> Text {
+    match self {
+      :nothing_to_publish => "there are no changes to publish"
+      :left_unpublished(count) => "dropped {count.with_noun("change", "changes")} without a publish"
+      :receipt_lost(receipt, e) => "{describe(receipt)}, but couldn't print that: {e}"
+    }
+  }
+}
