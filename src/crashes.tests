@@ -1,0 +1,89 @@
+// Kills, power cuts, failing disks and other users, at each of a command's file operations.
+import tasks
+import server/scenarios { check_all_or_nothing, check_concurrent, power_loss, run_command }
+import server/scenarios { day, move_clock, start_command, wait }
+import ./commands { ok }
+import ./main
+
+const reads: List<Text> = ["fw list", "fw list at v1"]
+
+fn with_store(scene: fn()) {
+  scenarios.run(main.main, autostart: false, () => {
+    expect run_command("fw init").exit_code == 0
+    _ = ok("insert allow port 1; insert allow port 2; insert block; publish")
+    scene()
+  })
+}
+
+test "whatever fails, a store is made or can be made again" with scenarios {
+  scenarios.run(main.main, autostart: false, () => check_all_or_nothing("fw init", reads: [
+    "fw list",
+  ]))
+}
+
+test "whatever fails, a change set is published whole or not at all" with scenarios {
+  with_store(() => {
+    check_all_or_nothing("fw 'insert block first; move r3 first; delete r1; publish'", reads: reads)
+  })
+}
+
+test "whatever fails, every acknowledged publication survives" with scenarios {
+  with_store(() => {
+    outputs = simulate(() => [11, 12].map(port => {
+      run_command("fw 'insert allow port {port} first; insert block port {port}; publish'").stdout
+    }))
+
+    power_loss()
+    move_clock(day * 3650)  // A fault may have set the clock back, which rightly gets a warning.
+    _ = ok("delete r1; publish")
+    for index, output in outputs {
+      if output.is_empty() {
+        expect ok("list where port {11 + index}").count("port {11 + index}") is 0 | 2
+      } else {
+        version = output.trim_prefix("published ").cut(',').0
+        expect ok("list at {version}").count("port {11 + index}") == 2
+      }
+    }
+  })
+}
+
+test "a change set vanishes with the process that was gathering it" with scenarios {
+  with_store(() => {
+    before = ok("list")
+    user = start_command("fw")
+    user.type_text("delete r1\ninsert block first\n")
+    wait(1s)
+    user.signal(:kill)
+    _ = user.wait_for_exit(1m)
+    expect ok("list") == before
+    expect ok("insert block; publish") == "published v2, inserting r4\n"
+  })
+}
+
+table Concurrent | arguments: Str {
+  init           | "fw init"
+  insert         | "fw 'insert block after r2; publish'"
+  update         | "fw 'edit r2 port 9; publish'"
+  delete         | "fw 'delete r2; publish'"
+  list           | "fw list"
+}
+
+test "two commands at once act as if one ran after the other" (
+  first: Concurrent,
+  second: Concurrent,
+) with scenarios {
+  with_store(() => check_concurrent(first.arguments, second.arguments, reads: reads))
+}
+
+test "of several users who delete one rule at once, exactly one is published" with scenarios {
+  with_store(() => {
+    codes = simulate(only: [], () => tasks.map_index(3, user => {
+      run_command("fw 'insert block port {100 + user}; delete r2; publish'").exit_code
+    }))
+
+    expect codes.sorted() == [0, 1, 1]
+    for user, code in codes {
+      expect ok("list").contains("port {100 + user}") == (code == 0)
+    }
+  })
+}
