@@ -5,37 +5,47 @@ import server/scenarios { day, move_clock, start_command, wait }
 import ./commands { ok }
 import ./main
 
-const reads: List<Text> = ["fw list", "fw list at v1"]
+const reads: List<Text> = ["fw list", "fw list at v1", "fw --from-beginning list"]
+
+// With this, every publication writes a baseline.
+const with_baseline = "--baseline-every 1"
 
 fn with_store(scene: fn()) {
   scenarios.run(main.main, autostart: false, () => {
     expect run_command("fw init").exit_code == 0
-    _ = ok("insert allow port 1; insert allow port 2; insert block; publish")
+    _ = ok("insert allow port 1; insert allow port 2; insert block; publish", with_baseline)
     scene()
   })
 }
 
 test "whatever fails, a store is made or can be made again" with scenarios {
-  scenarios.run(main.main, autostart: false, () => check_all_or_nothing("fw init", reads: [
-    "fw list",
-  ]))
+  scenarios.run(main.main, autostart: false, () => {
+    check_all_or_nothing("fw init", reads: ["fw list"])
+  })
 }
 
 test "whatever fails, a change set is published whole or not at all" with scenarios {
   with_store(() => {
-    check_all_or_nothing("fw 'insert block first; move r3 first; delete r1; publish'", reads: reads)
+    options = each("", with_baseline)
+    check_all_or_nothing(
+      "fw {options} 'insert block first; move r3 first; delete r1; publish'",
+      reads: reads,
+      ignored_files: ["fw/baseline-2"],  // A publication goes ahead if its baseline fails.
+    )
   })
 }
 
 test "whatever fails, every acknowledged publication survives" with scenarios {
   with_store(() => {
     outputs = simulate(() => [11, 12].map(port => {
-      run_command("fw 'insert allow port {port} first; insert block port {port}; publish'").stdout
+      changes = "insert allow port {port} first; insert block port {port}"
+      run_command("fw {with_baseline} '{changes}; publish'").stdout
     }))
 
     power_loss()
     move_clock(day * 3650)  // A fault may have set the clock back, which rightly gets a warning.
     _ = ok("delete r1; publish")
+    expect ok("list") == ok("list", "--from-beginning")
     for index, output in outputs {
       if output.is_empty() {
         expect ok("list where port {11 + index}").count("port {11 + index}") is 0 | 2
@@ -64,7 +74,7 @@ table Concurrent | arguments: Str {
   init           | "fw init"
   insert         | "fw 'insert block after r2; publish'"
   update         | "fw 'edit r2 port 9; publish'"
-  delete         | "fw 'delete r2; publish'"
+  delete         | "fw --baseline-every 1 'delete r2; publish'"
   list           | "fw list"
 }
 

@@ -11,8 +11,9 @@ pub data Stamp { version: Version = 0, time: Moment = Moment.epoch() }
 pub data Publication { stamp: Stamp, changes: List<Change> }
 pub Publication is Bytes { is_saved = true }
 
-// All that a replay knows at one version.
+// All that a replay knows at one version. A baseline is a saved Snapshot.
 pub data Snapshot { stamp: Stamp = Stamp {}, rules: RuleSet = rule_set.empty() }
+pub Snapshot is Bytes { is_saved = true }
 
 // The point in the history that a query asks about.
 pub type AsOf = latest | version(Version) | time(Moment)

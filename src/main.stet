@@ -23,9 +23,16 @@ import ./store { Store }
 //   PLACE  first, last, before RULE or after RULE
 //   RULE   an id such as r7, or new1 for this change set's first insertion
 //   WHEN   latest, a version such as v3, or a time such as 2027-01-06T09:30:00Z
-data Options { store: cli.File, words: List<Text> }
+data Options {
+  store: cli.File,
+  words: List<Text>,
+  from_beginning: Bool,             // answer queries without using baselines
+  baseline_every: store.Interval?,  // save a baseline after N changes (by default, 1,000 or more)
+}
 
-Options is cli.Cli { store as "STORE", words as "WORD" }
+Options is cli.Cli {
+  store as "STORE", words as "WORD", baseline_every as "--baseline-every N"
+}
 
 table Exit    | code: u8 {
   refused     | 1
@@ -36,11 +43,13 @@ table Exit    | code: u8 {
 }
 
 // `line_number` follows standard input, for an error's message.
-fn run(store: Store, words: [Text], edit line_number: Int?) {
+fn run(options: Options, edit line_number: Int?) {
+  store = Store { folder: options.store.path(), baseline_interval: options.baseline_every }
+  words = options.words
   if words is ["init"] { return store.create() }
   _ = store.view()  // A wrong folder is reported before the user types anything.
 
-  var session = Session.new(store)
+  var session = Session.new(store, options.from_beginning)
   if words.is_empty() {
     io.each_stdin_line(line => {
       line_number = (line_number else 0) + 1
@@ -58,7 +67,7 @@ fn run(store: Store, words: [Text], edit line_number: Int?) {
 fn exit_for(problem: store.Problem) -> Exit {
   match problem {
     :not_empty | :no_such_version(_) => :refused
-    :not_a_store | :damaged_head | :damaged_log(_) => :storage
+    :not_a_store | :damaged_head | :damaged_log(_) | :damaged_baseline(_) => :storage
     :unconfirmed(_, _) => :unconfirmed
   }
 }
@@ -66,7 +75,7 @@ fn exit_for(problem: store.Problem) -> Exit {
 fn main() -> u8 {
   options = cli.read<Options>("rulehist") catch e { return cli.report(e) }
   var line_number: Int? = none
-  run(Store { folder: options.store.path() }, options.words, edit line_number) catch failure {
+  run(options, edit line_number) catch failure {
     (exit, message): (Exit, Text) = match failure {
       SyntaxError(e) => (:misspelled, "{e}")
       Refusal(e) => (:refused, "the change set is refused: {e}")

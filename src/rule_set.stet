@@ -9,6 +9,7 @@ pub type Id = Int where it >= 1
 pub data Entry { id: Id, rule: Frozen<Rule> }
 
 pub type RuleSet { pub readonly entries: List<Entry> = [], pub readonly next_id: Id = 1 }
+pub RuleSet is Bytes
 
 // Ids are handed out at publication, so a change set refers to its own insertions by counting them.
 pub type Ref = published(Id) | inserted(Nth)

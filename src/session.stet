@@ -4,16 +4,19 @@ import io
 import ./language { Statement }
 import ./queries
 import ./rule_set { Change }
-import ./store { Receipt, Store }
+import ./store { Receipt, Store, View }
+import ./warning
 
-pub type Session { store: Store, pending: List<Change> = [] }
+pub type Session { store: Store, is_from_beginning: Bool, pending: List<Change> = [] }
 
 pub type Problem =
   | nothing_to_publish
   | left_unpublished(count: Size)
   | receipt_lost(Receipt, io.Error)
 
-pub fn Session.new(store: Store) -> Session { Session { store } }
+pub fn Session.new(store: Store, is_from_beginning: Bool) -> Session {
+  Session { store, is_from_beginning }
+}
 
 pub fn Session.run_line(edit self, line: Str) {
   for statement in language.parse_line(line) { @run(statement) }
@@ -29,8 +32,13 @@ fn Session.run(edit self, statement: Statement) {
     :change(change) => @pending.push(change)
     :publish => @publish()
     :discard => @pending.clear()
-    :query(query) => io.write_stdout(queries.answer(@store.view(), query))
+    :query(query) => io.write_stdout(queries.answer(@view(), query))
   }
+}
+
+fn Session.view(self) -> View {
+  view = @store.view()
+  if @is_from_beginning { view.without_baselines() } else { view }
 }
 
 fn Session.publish(edit self) {
@@ -41,10 +49,7 @@ fn Session.publish(edit self) {
 fn acknowledge(receipt: Receipt) {
   io.write_stdout("{describe(receipt)}\n") catch e { fail Problem.receipt_lost(receipt, e) }
   if receipt.was_clock_behind {
-    io.print_error(
-      "rulehist: warning: the clock is behind the history, so this version is dated just after "
-        + "the one before it"
-    )
+    warning.print("the clock is behind the history, so this version is dated just after the last")
   }
 }
 

@@ -1,24 +1,29 @@
 // The history on disk. A store is a folder that holds:
 //
-//   log   every publication, in order
-//   head  how much of the log is published
+//   log         every publication, in order
+//   head        how much of the log is published, and which versions have a baseline
+//   baseline-N  all the rules at version N
 //
 // A publication is appended to the log and synced, and then takes effect at one instant, when the
 // head is replaced. So bytes past the head's end were never acknowledged and are cut off, and any
 // fault before it is damage. Published bytes never change, so a reader needs only one look at the
-// head to see a fixed history.
+// head to see a fixed history. A baseline only saves time, and counts only once the head lists it.
 import bytes { Bytes }
 import io
 import ./frame
 import ./history { AsOf, OutOfSequence, Publication, Snapshot, Stamp, Version }
 import ./rule_set { Change, Id, Refusal }
+import ./warning
 
-pub data Store { folder: Path }
+pub data Store { folder: Path, baseline_interval: Interval? = none }
+
+// A number of changes between baselines.
+pub type Interval = Int where it >= 1
 
 // A version, and where its publication ends in the log.
 data Mark { stamp: Stamp = Stamp {}, log_size: Size = 0 }
 
-data Head { latest: Mark = Mark {} }
+data Head { latest: Mark = Mark {}, baselines: List<Mark> = [] }
 Head is Bytes { is_saved = true }
 
 pub type Problem =
@@ -27,13 +32,14 @@ pub type Problem =
   | no_such_version(Version)
   | damaged_head
   | damaged_log(Version)
+  | damaged_baseline(Version)
   | unconfirmed(Version, io.Error)
 
 // The history as it stood when it was opened.
-pub type View { folder: Path, head: Head }
+pub type View { store: Store, head: Head }
 
 // Reads the publications between two marks.
-pub type LogReader { file: io.File, read: Mark, end: Mark }
+pub type LogReader { file: io.File, read: Mark, end: Mark, changes_read: Int = 0 }
 
 // What a user is told once a publication is durable.
 pub data Receipt { version: Version, first_new_id: Id, next_id: Id, was_clock_behind: Bool }
@@ -60,22 +66,31 @@ pub fn Store.view(self) -> View {
 pub fn Store.publish(self, changes: [Change]) -> Receipt {
   _lock = @lock(is_shared: false)
   view = @read_view()
-  previous = view.snapshot(:latest)
+  (previous, changes_replayed) = view.rebuild(:latest)
   first_new_id = previous.rules.next_id
 
   now = Clock.now()
   publication = Publication { stamp: previous.stamp.next(now), changes }
   next = previous.after(publication) catch OutOfSequence(_) { panic("the next stamp follows") }
 
+  var head = copy view.head
+  head.latest = Mark { stamp: next.stamp, log_size: @append(head.latest, publication) }
+  is_due = @is_baseline_due(changes_replayed + changes.size, next.rules.entries.size)
+  if is_due and @try_save_baseline(next) { head.baselines.push(head.latest) }
+
   version = next.stamp.version
-  latest = Mark { stamp: next.stamp, log_size: @append(view.head.latest.log_size, publication) }
-  @save_head(Head { latest }) catch e { fail Problem.unconfirmed(version, e) }
+  @save_head(head) catch e { fail Problem.unconfirmed(version, e) }
   Receipt {
     version,
     first_new_id,
     next_id: next.rules.next_id,
     was_clock_behind: now < next.stamp.time - 1us,
   }
+}
+
+// A large rule set gets fewer baselines, so that they stay in proportion to the log.
+fn Store.is_baseline_due(self, changes_since: Int, rule_count: Size) -> Bool {
+  changes_since >= (@baseline_interval else max(1000, rule_count / 10))
 }
 
 fn Store.lock(self, is_shared: Bool) -> io.Lock {
@@ -90,13 +105,14 @@ fn Store.read_view(self) -> View {
   }
 
   record = frame.unwrap(saved) else fail Problem.damaged_head
-  View { folder: @folder, head: bytes.try_decode<Head>(record) else fail Problem.damaged_head }
+  View { store: self, head: bytes.try_decode<Head>(record) else fail Problem.damaged_head }
 }
 
 // Returns the log's new size, once the publication is on the disk.
-fn Store.append(self, published_size: Size, publication: Publication) -> Size {
+fn Store.append(self, latest: Mark, publication: Publication) -> Size {
   var log = io.open_appender("{@folder}/log")
-  log.cut_to(published_size)
+  if log.size < latest.log_size { fail Problem.damaged_log(latest.stamp.version) }
+  log.cut_to(latest.log_size)
   log.add(frame.wrap(bytes.encode(publication)))
   log.sync()
   log.size
@@ -104,18 +120,65 @@ fn Store.append(self, published_size: Size, publication: Publication) -> Size {
 
 fn Store.save_head(self, head: Head) { io.save("{@folder}/head", frame.wrap(bytes.encode(head))) }
 
-pub fn View.snapshot(self, as_of: AsOf) -> Snapshot {
+fn Store.baseline_path(self, version: Version) -> Path { "{@folder}/baseline-{version}" }
+
+// The publication goes ahead without its baseline, and the next one tries again.
+fn Store.try_save_baseline(self, snapshot: Snapshot) -> Bool {
+  io.save(@baseline_path(snapshot.stamp.version), frame.wrap(bytes.encode(snapshot))) catch e {
+    warning.print("couldn't save a baseline: {e}")
+    return false
+  }
+
+  true
+}
+
+// Returns none if the file isn't there, since users may remove baselines to save space.
+fn Store.read_baseline(self, stamp: Stamp) -> Snapshot? {
+  saved = io.read(@baseline_path(stamp.version)) catch io.Error { reason: :missing, .. } {
+    return none
+  }
+
+  damaged = Problem.damaged_baseline(stamp.version)
+  record = frame.unwrap(saved) else fail damaged
+  snapshot = bytes.try_decode<Snapshot>(record) else fail damaged
+  if snapshot.stamp != stamp { fail damaged }
+  snapshot
+}
+
+// The same history, in which every replay starts from the beginning.
+pub fn View.without_baselines(self) -> View { View { ..self, head: Head { latest: @head.latest } } }
+
+pub fn View.snapshot(self, as_of: AsOf) -> Snapshot { @rebuild(as_of).0 }
+
+// Also returns how many changes had to be replayed.
+fn View.rebuild(self, as_of: AsOf) -> (Snapshot, Int) {
   if as_of is :version(version) and version > @head.latest.stamp.version {
     fail Problem.no_such_version(version)
   }
 
-  var snapshot = Snapshot {}, log = @log_from(Mark {})
+  var (snapshot, log) = @start(as_of)
   while as_of != :version(snapshot.stamp.version) and log.next() is some(publication) {
     if not as_of.includes(publication.stamp) { break }
     snapshot = replay(snapshot, publication)
   }
 
-  snapshot
+  (snapshot, log.changes_read)
+}
+
+// Returns the newest usable baseline that isn't too late, or else the beginning, and the log from
+// there on.
+fn View.start(self, as_of: AsOf) -> (Snapshot, LogReader) {
+  for _, mark in reverse @head.baselines {
+    if not as_of.includes(mark.stamp) { continue }
+    baseline = @store.read_baseline(mark.stamp) catch e {
+      warning.print("skipping a baseline: {e}")
+      continue
+    }
+
+    if take baseline is some(snapshot) { return (snapshot, @log_from(mark)) }
+  }
+
+  (Snapshot {}, @whole_log())
 }
 
 // What's in the log was accepted once, so a refusal now means that it's damaged.
@@ -126,7 +189,7 @@ pub fn replay(take snapshot: Snapshot, publication: Publication) -> Snapshot {
 pub fn View.whole_log(self) -> LogReader { @log_from(Mark {}) }
 
 fn View.log_from(self, start: Mark) -> LogReader {
-  LogReader { file: io.open("{@folder}/log"), read: start, end: @head.latest }
+  LogReader { file: io.open("{@store.folder}/log"), read: start, end: @head.latest }
 }
 
 pub fn LogReader.next(edit self) -> Publication? {
@@ -141,6 +204,7 @@ pub fn LogReader.next(edit self) -> Publication? {
   if not publication.stamp.follows(@read.stamp) { fail damaged }
 
   @read = Mark { stamp: publication.stamp, log_size: @read.log_size + size }
+  @changes_read += publication.changes.size
   publication
 }
 
@@ -152,6 +216,7 @@ pub Problem is Shown {
       :no_such_version(version) => "v{version} hasn't been published"
       :damaged_head => "the store's head file is damaged"
       :damaged_log(version) => "the log is damaged at v{version}"
+      :damaged_baseline(version) => "baseline-{version} is damaged, and can safely be removed"
       :unconfirmed(version, e) => "v{version} may or may not have been published: {e}"
     }
   }

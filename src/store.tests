@@ -1,12 +1,13 @@
 import system { FakeDisk }
+import ./model { Model, Step, first_steps }
 import ./rule { Rule }
 
 with Fs, Disk, FileInfo, FileControl = FakeDisk.new()
 
 const append = Change.insert(Rule { action: :allow }, :last)
 
-fn new_store() -> Store {
-  store = Store { folder: "fw" }
+fn new_store(baseline_interval: Interval? = none) -> Store {
+  store = Store { folder: "fw", baseline_interval }
   store.create()
   store
 }
@@ -69,4 +70,103 @@ test "a folder that isn't a store isn't taken for an empty one" {
   store = Store { folder: each("empty", "missing") }
   expect store.view() fails Problem.not_a_store
   expect store.publish([append]) fails Problem.not_a_store
+}
+
+fn Store.baseline_versions(self) -> List<Version> {
+  @view().head.baselines.map(mark => mark.stamp.version)
+}
+
+test "a baseline is saved every 1,000 changes, and less often for a large rule set" {
+  store = new_store()
+  for size in [999, 1, 999, 2, 20_000, 2000, 1000] { _ = store.publish(List.filled(size, append)) }
+  expect store.baseline_versions() == [2, 4, 5, 7]
+}
+
+test "a replay starts from the newest baseline that's early enough" {
+  store = new_store(3)
+  for _ in 0..8 { _ = store.publish([append]) }
+  view = store.view()
+  expect List.filled_by(9, v => view.rebuild(:version(v)).1) == [0, 1, 2, 0, 1, 2, 0, 1, 2]
+  expect store.view().without_baselines().rebuild(:latest).1 == 8
+}
+
+test "baselines can be removed, and the next publication makes up for it" {
+  store = new_store(3)
+  for _ in 0..4 { _ = store.publish([append]) }
+  io.remove("fw/baseline-3")
+  expect store.ids(:latest) == [1, 2, 3, 4]
+  _ = store.publish([append])
+  expect store.baseline_versions() == [3, 5]
+}
+
+test "a baseline that can't be saved doesn't stop a publication" {
+  store = new_store(1)
+  io.make_folders("fw/baseline-1")
+  for _ in 0..2 { _ = store.publish([append]) }
+  expect store.baseline_versions() == [2] and store.ids(:version(1)) == [1]
+}
+
+test "a baseline of another version isn't believed" {
+  store = new_store(1)
+  for _ in 0..2 { _ = store.publish([append]) }
+  io.save("fw/baseline-2", io.read("fw/baseline-1"))
+  expect store.ids(:latest) == [1, 2]
+}
+
+test "a log that's shorter than its baseline says isn't built on" {
+  store = new_store(1)
+  _ = store.publish([append])
+  io.save("fw/log", "")
+  expect store.publish([append]) fails Problem.damaged_log(1)
+}
+
+test "every version is the model's, from a baseline or from the beginning" (
+  steps: List<Step>,
+  size: model.Small,
+  interval: model.Small,
+) {
+  store = new_store(interval)
+  var models: List<Model> = [Model {}]
+  for change_set in (first_steps() + steps).chunks(size) {
+    changes = change_set.map(step => step.change())
+    if models[models.size - 1].after(change_set) is some(next) {
+      expect store.publish(changes).version == models.size
+      models.push(next)
+    } else {
+      expect store.publish(changes) fails Refusal(_)
+    }
+  }
+
+  quick = store.view()
+  slow = store.view().without_baselines()
+  for version, expected in models {
+    snapshot = slow.snapshot(:version(version))
+    expect snapshot.rules.entries.map(entry => (Int(entry.id), "{entry.rule}"))
+      == expected.rows.map(row => (row.id, "{row.rule()}"))
+    expect quick.snapshot(:version(version)) == snapshot
+    for time in [snapshot.stamp.time - 1us, snapshot.stamp.time] {
+      expect quick.snapshot(:time(time)) == slow.snapshot(:time(time))
+    }
+
+    expect quick.snapshot(:time(snapshot.stamp.time)) == snapshot
+  }
+}
+
+test "damage to any file gives the right answer or a failure" (file: u8, position: u16, flip: u8?) {
+  store = new_store(2)
+  for _ in 0..5 { _ = store.publish([append]) }
+  name = ["head", "log", "baseline-2", "baseline-4"][file % 4]
+  var contents = io.read("fw/{name}")
+  at = Int(position) % contents.size
+  if flip is some(bits) { contents[at] ^= bits } else { contents.truncate(at) }
+  io.save("fw/{name}", contents)
+
+  for version in 0..=5 {
+    ids = store.ids(:version(version)) catch Problem(problem) {
+      expect (name, problem) is ("head", :damaged_head) | ("log", :damaged_log(_))
+      continue
+    }
+
+    expect ids == List.filled_by(version, i => Id(i + 1))
+  }
 }
