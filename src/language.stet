@@ -1,12 +1,13 @@
 // Reads the statements that users type. README.md has the grammar.
+import addr
 import time
 import ./history { AsOf, Version }
-import ./rule { Action, Parts, Rule }
+import ./rule { Action, Packet, Parts, Rule }
 import ./rule_set { Change, Id, Nth, Place, Ref }
 
 pub type Statement = change(Change) | publish | discard | query(Query)
 
-pub type Query = list(AsOf, filter: Parts) | versions
+pub type Query = list(AsOf, filter: Parts) | first_match(AsOf, Packet) | versions
 
 // `found` is none at the end of a statement.
 pub data SyntaxError { expected: Text, found: Text? }
@@ -38,6 +39,7 @@ fn Parser.statement(edit self) -> Statement {
   if @accept("publish") { return :publish }
   if @accept("discard") { return :discard }
   if @accept("list") { return :query(:list(@optional_as_of(), @optional_filter())) }
+  if @accept("match") { return :query(:first_match(@optional_as_of(), @packet())) }
   if @accept("versions") { return :query(:versions) }
   fail @error("a statement, such as list or insert")
 }
@@ -80,6 +82,15 @@ fn Parser.parts(edit self, may_have_action: Bool) -> Parts {
   }
 }
 
+fn Parser.packet(edit self) -> Packet {
+  @demand("from")
+  source = @value("an address", word => addr.parse(word))
+  @demand("to")
+  destination = @value("an address", word => addr.parse(word))
+  @demand("port")
+  Packet { source, destination, port: @value("a port", word => rule.parse_port(word)) }
+}
+
 fn Parser.place(edit self) -> Place {
   @optional_place() else fail @error("first, last, before or after")
 }
@@ -108,6 +119,10 @@ fn Parser.accept(edit self, keyword: Str) -> Bool {
   if @peek() != keyword { return false }
   @at += 1
   true
+}
+
+fn Parser.demand(edit self, keyword: Str) {
+  if not @accept(keyword) { fail @error(keyword) }
 }
 
 fn Parser.value<T: Owned>(edit self, expected: Str, parse: fn(Str) -> T?) -> T {

@@ -59,6 +59,8 @@ test "nothing that's doubtful is guessed at" {
     "list at v-1",
     "list at 2027-01-06",
     "list at 2027-01-06T09:30:00",
+    "match from 10.0.0.0/8 to ::1 port 1",
+    "match from ::1 to ::1",
     "publish now",
   )
   expect parse_line(line) fails SyntaxError { .. }

@@ -17,6 +17,7 @@ import ./store { Store }
 //   publish                       make the changes so far the next version
 //   discard                       forget them
 //   list [at WHEN] [where PARTS]
+//   match [at WHEN] from ADDRESS to ADDRESS port N
 //   versions
 //
 //   PARTS  any of: allow|block, from ADDRESSES, to ADDRESSES, port N[-M]

@@ -49,6 +49,16 @@ test "a filter keeps the rules' order and positions" with scenarios {
   })
 }
 
+test "the first match wins, in the order of the version that's asked about" with scenarios {
+  with_store(() => {
+    _ = ok("move r3 first; publish")
+    packet = "from 10.1.2.3 to 192.0.2.10 port 443"
+    expect ok("match at v1 {packet}") == lines(["v1: allow", "2 r2 {web}"])
+    expect ok("match {packet}") == lines(["v2: block", "1 r3 {rest}"])
+    expect ok("match at v0 {packet}") == "v0: no rule matches\n"
+  })
+}
+
 test "a time finds the version that stood then" with scenarios {
   with_store(() => {
     wait(1m)

@@ -1,13 +1,14 @@
 // Answers queries, as the text that's printed.
 import ./history { Snapshot }
 import ./language { Query }
-import ./rule { Parts }
+import ./rule { Packet, Parts }
 import ./rule_set { Entry }
 import ./store { View }
 
 pub fn answer(view: View, query: Query) -> Text {
   match query {
     :list(as_of, filter) => list(view.snapshot(as_of), filter)
+    :first_match(as_of, packet) => first_match(view.snapshot(as_of), packet)
     :versions => versions(view)
   }
 }
@@ -23,6 +24,13 @@ fn list(snapshot: Snapshot, filter: Parts) -> Text {
   total = snapshot.rules.entries.size.with_noun("rule", "rules")
   summary = if filter == Parts {} { total } else { "{count.with_commas()} of {total}" }
   "v{snapshot.stamp.version}: {summary}\n{rows}"
+}
+
+fn first_match(snapshot: Snapshot, packet: Packet) -> Text {
+  version = snapshot.stamp.version
+  index = snapshot.rules.first_match(packet) else return "v{version}: no rule matches\n"
+  entry = snapshot.rules.entries[index]
+  "v{version}: {entry.rule.action.name}\n{row(index, entry)}"
 }
 
 fn row(index: Size, entry: Entry) -> Text { "{index + 1} r{entry.id} {entry.rule}\n" }

@@ -30,6 +30,8 @@ pub data Parts {
   ports: Ports? = none,
 }
 
+pub data Packet { source: Addr, destination: Addr, port: u16 }
+
 pub Addresses is Bytes
 pub Ports is Bytes
 pub Rule is Bytes
@@ -41,6 +43,17 @@ pub fn Rule.with_parts(self, parts: Parts) -> Rule {
     destination: parts.destination else @destination,
     ports: parts.ports else @ports,
   }
+}
+
+pub fn Rule.matches(self, packet: Packet) -> Bool {
+  @source.has(packet.source)
+    and @destination.has(packet.destination)
+    and @ports.low <= packet.port <= @ports.high
+}
+
+fn Addresses.has(self, address: Addr) -> Bool {
+  :network(network) = self else return true
+  network.net().contains(address)
 }
 
 // Whether the rule has the filter's action, and covers some of the traffic that it describes.
@@ -76,11 +89,13 @@ pub fn parse_addresses(word: Str) -> Addresses? {
 pub fn parse_ports(word: Str) -> Ports? {
   if word == "any" { return all_ports }
   (first, last) = word.cut('-')
-  low = try u16.of(try first.to_u64())
-  high = try u16.of(try (last else first).to_u64())
+  low = try parse_port(first)
+  high = try parse_port(last else first)
   if low > high { return none }
   Ports { low, high }
 }
+
+pub fn parse_port(word: Str) -> u16? { u16.of(try word.to_u64()) }
 
 pub Addresses is Shown {
   fn text(self) -> Text {

@@ -49,3 +49,34 @@ test "a filter passes the rules that overlap it" {
   for word in ["80", "90", "1-80", "any"] { expect rule.passes(Parts { ports: ports(word) }) }
   for word in ["79", "91-99"] { expect not rule.passes(Parts { ports: ports(word) }) }
 }
+
+test "a rule matches a packet up to the edges of its networks and ports" {
+  rule = Rule {
+    action: :allow,
+    source: addresses("10.1.0.0/16"),
+    destination: addresses("192.0.2.4/31"),
+    ports: ports("80-90"),
+  }
+
+  (source, has_source) = each(
+    ("10.1.0.0", true),
+    ("10.1.255.255", true),
+    ("::ffff:10.1.0.1", true),
+    ("10.0.255.255", false),
+    ("10.2.0.0", false),
+    ("::10.1.0.1", false),
+  )
+  host = each(3..=6)
+  port = each(79, 80, 90, 91)
+  packet = Packet {
+    source: addr.parse(source) else panic("bad address"),
+    destination: addr.parse("192.0.2.{host}") else panic("bad address"),
+    port: u16(port),
+  }
+
+  expect rule.matches(packet) == (has_source and host is 4 | 5 and port is 80 | 90)
+}
+
+test "a rule for any address and port matches every packet" (packet: Packet) {
+  expect Rule { action: :block }.matches(packet)
+}

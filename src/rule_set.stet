@@ -1,6 +1,6 @@
 // The ordered rules, and the change sets that turn one order into the next.
 import bytes { Bytes }
-import ./rule { Parts, Rule }
+import ./rule { Packet, Parts, Rule }
 
 // A rule keeps its id for life, and no other rule ever gets it.
 pub type Id = Int where it >= 1
@@ -26,6 +26,11 @@ pub type Refusal = deleted(Ref) | unknown(Ref) | beside_itself(Ref)
 pub fn empty() -> RuleSet { RuleSet {} }
 
 pub fn RuleSet.find(self, id: Id) -> Size? { @entries.find_where(entry => entry.id == id) }
+
+// The index of the rule that decides what happens to the packet.
+pub fn RuleSet.first_match(self, packet: Packet) -> Size? {
+  @entries.find_where(entry => entry.rule.matches(packet))
+}
 
 // Applies a change set in order. It consumes the rule set, so a refusal leaves no half-changed one.
 pub fn RuleSet.after(take self, changes: [Change]) -> RuleSet {
