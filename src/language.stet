@@ -7,7 +7,11 @@ import ./rule_set { Change, Id, Nth, Place, Ref }
 
 pub type Statement = change(Change) | publish | discard | query(Query)
 
-pub type Query = list(AsOf, filter: Parts) | first_match(AsOf, Packet) | versions
+pub type Query =
+  | list(AsOf, filter: Parts)
+  | first_match(AsOf, Packet)
+  | compare(AsOf, AsOf)
+  | versions
 
 // `found` is none at the end of a statement.
 pub data SyntaxError { expected: Text, found: Text? }
@@ -40,6 +44,7 @@ fn Parser.statement(edit self) -> Statement {
   if @accept("discard") { return :discard }
   if @accept("list") { return :query(:list(@optional_as_of(), @optional_filter())) }
   if @accept("match") { return :query(:first_match(@optional_as_of(), @packet())) }
+  if @accept("compare") { return :query(:compare(@as_of(), @as_of())) }
   if @accept("versions") { return :query(:versions) }
   fail @error("a statement, such as list or insert")
 }

@@ -18,6 +18,7 @@ import ./store { Store }
 //   discard                       forget them
 //   list [at WHEN] [where PARTS]
 //   match [at WHEN] from ADDRESS to ADDRESS port N
+//   compare WHEN WHEN
 //   versions
 //
 //   PARTS  any of: allow|block, from ADDRESSES, to ADDRESSES, port N[-M]

@@ -59,6 +59,22 @@ test "the first match wins, in the order of the version that's asked about" with
   })
 }
 
+test "two versions are compared by what stood in each" with scenarios {
+  with_store(() => {
+    _ = ok("insert block port 23; insert block port 25; publish")
+    _ = ok("move r4 first; edit r4 port 21; publish; delete r2; insert allow after r1; publish")
+    expect ok("compare v2 latest") == lines([
+      "v2 to v4: 4 differences",
+      "deleted r2 at 2: {web}",
+      "moved r4 from 4 to 1: block from any to any port 21",
+      "edited r4 at 1: block from any to any port 23 => block from any to any port 21",
+      "inserted r6 at 3: allow from any to any port any",
+    ])
+    expect ok("compare v1 {time_of(1)}") == "v1 to v1: 0 differences\n"
+    expect run_command("fw compare v1 v5") == failure(1, "v5 hasn't been published")
+  })
+}
+
 test "a time finds the version that stood then" with scenarios {
   with_store(() => {
     wait(1m)

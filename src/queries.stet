@@ -1,4 +1,5 @@
 // Answers queries, as the text that's printed.
+import ./difference
 import ./history { Snapshot }
 import ./language { Query }
 import ./rule { Packet, Parts }
@@ -9,6 +10,7 @@ pub fn answer(view: View, query: Query) -> Text {
   match query {
     :list(as_of, filter) => list(view.snapshot(as_of), filter)
     :first_match(as_of, packet) => first_match(view.snapshot(as_of), packet)
+    :compare(before, after) => compare(view.snapshot(before), view.snapshot(after))
     :versions => versions(view)
   }
 }
@@ -34,6 +36,14 @@ fn first_match(snapshot: Snapshot, packet: Packet) -> Text {
 }
 
 fn row(index: Size, entry: Entry) -> Text { "{index + 1} r{entry.id} {entry.rule}\n" }
+
+fn compare(before: Snapshot, after: Snapshot) -> Text {
+  differences = difference.between(before.rules, after.rules)
+  count = differences.size.with_noun("difference", "differences")
+  var text = "v{before.stamp.version} to v{after.stamp.version}: {count}\n"
+  for found in differences { text.add("{found}\n") }
+  text
+}
 
 fn versions(view: View) -> Text {
   var text = "", log = view.whole_log()
