@@ -39,7 +39,15 @@ pub type Problem =
 pub type View { store: Store, head: Head }
 
 // Reads the publications between two marks.
-pub type LogReader { file: io.File, read: Mark, end: Mark, changes_read: Int = 0 }
+pub type LogReader { file: io.File, read: Mark, end: Mark }
+
+// A replay that has reached some version, and can go on from there. `changes_replayed` counts from
+// its last baseline.
+pub type Replay {
+  pub readonly snapshot: Snapshot = Snapshot {},
+  log_size: Size = 0,
+  changes_replayed: Int = 0,
+}
 
 // What a user is told once a publication is durable.
 pub data Receipt { version: Version, first_new_id: Id, next_id: Id, was_clock_behind: Bool }
@@ -66,7 +74,7 @@ pub fn Store.view(self) -> View {
 pub fn Store.publish(self, changes: [Change]) -> Receipt {
   _lock = @lock(is_shared: false)
   view = @read_view()
-  (previous, changes_replayed) = view.rebuild(:latest)
+  Replay { snapshot: previous, changes_replayed, .. } = take view.advance(beginning(), :latest)
   first_new_id = previous.rules.next_id
 
   now = Clock.now()
@@ -148,42 +156,46 @@ fn Store.read_baseline(self, stamp: Stamp) -> Snapshot? {
 // The same history, in which every replay starts from the beginning.
 pub fn View.without_baselines(self) -> View { View { ..self, head: Head { latest: @head.latest } } }
 
-pub fn View.snapshot(self, as_of: AsOf) -> Snapshot { @rebuild(as_of).0 }
+pub fn View.snapshot(self, as_of: AsOf) -> Snapshot { @advance(beginning(), as_of).snapshot }
 
-// Also returns how many changes had to be replayed.
-fn View.rebuild(self, as_of: AsOf) -> (Snapshot, Int) {
+pub fn beginning() -> Replay { Replay {} }
+
+// Carries a replay forward to `as_of`, by way of a baseline if there's one in between.
+pub fn View.advance(self, take start: Replay, as_of: AsOf) -> Replay {
   if as_of is :version(version) and version > @head.latest.stamp.version {
     fail Problem.no_such_version(version)
   }
 
-  var (snapshot, log) = @start(as_of)
-  while as_of != :version(snapshot.stamp.version) and log.next() is some(publication) {
+  var replay = @newest_baseline(start.snapshot.stamp.version, as_of) else start
+  var log = @log_from(Mark { stamp: replay.snapshot.stamp, log_size: replay.log_size })
+  while as_of != :version(replay.snapshot.stamp.version) and log.next() is some(publication) {
     if not as_of.includes(publication.stamp) { break }
-    snapshot = replay(snapshot, publication)
+
+    // What's in the log was accepted once, so a refusal now means that it's damaged.
+    replay.snapshot = (take replay.snapshot).after(publication) catch _ {
+      fail Problem.damaged_log(publication.stamp.version)
+    }
+
+    replay.log_size = log.read.log_size
+    replay.changes_replayed += publication.changes.size
   }
 
-  (snapshot, log.changes_read)
+  replay
 }
 
-// Returns the newest usable baseline that isn't too late, or else the beginning, and the log from
-// there on.
-fn View.start(self, as_of: AsOf) -> (Snapshot, LogReader) {
+fn View.newest_baseline(self, later_than: Version, as_of: AsOf) -> Replay? {
   for _, mark in reverse @head.baselines {
+    if mark.stamp.version <= later_than { break }
     if not as_of.includes(mark.stamp) { continue }
     baseline = @store.read_baseline(mark.stamp) catch e {
       warning.print("skipping a baseline: {e}")
       continue
     }
 
-    if take baseline is some(snapshot) { return (snapshot, @log_from(mark)) }
+    if take baseline is some(snapshot) { return Replay { snapshot, log_size: mark.log_size } }
   }
 
-  (Snapshot {}, @whole_log())
-}
-
-// What's in the log was accepted once, so a refusal now means that it's damaged.
-pub fn replay(take snapshot: Snapshot, publication: Publication) -> Snapshot {
-  snapshot.after(publication) catch _ { fail Problem.damaged_log(publication.stamp.version) }
+  none
 }
 
 pub fn View.whole_log(self) -> LogReader { @log_from(Mark {}) }
@@ -204,7 +216,6 @@ pub fn LogReader.next(edit self) -> Publication? {
   if not publication.stamp.follows(@read.stamp) { fail damaged }
 
   @read = Mark { stamp: publication.stamp, log_size: @read.log_size + size }
-  @changes_read += publication.changes.size
   publication
 }
 

@@ -86,8 +86,9 @@ test "a replay starts from the newest baseline that's early enough" {
   store = new_store(3)
   for _ in 0..8 { _ = store.publish([append]) }
   view = store.view()
-  expect List.filled_by(9, v => view.rebuild(:version(v)).1) == [0, 1, 2, 0, 1, 2, 0, 1, 2]
-  expect store.view().without_baselines().rebuild(:latest).1 == 8
+  expect List.filled_by(9, v => view.advance(beginning(), :version(v)).changes_replayed)
+    == [0, 1, 2, 0, 1, 2, 0, 1, 2]
+  expect store.view().without_baselines().advance(beginning(), :latest).changes_replayed == 8
 }
 
 test "baselines can be removed, and the next publication makes up for it" {
@@ -169,4 +170,14 @@ test "damage to any file gives the right answer or a failure" (file: u8, positio
 
     expect ids == List.filled_by(version, i => Id(i + 1))
   }
+}
+
+test "a replay that goes on from an earlier version ends up the same" {
+  store = new_store(3)
+  for _ in 0..7 { _ = store.publish([append]) }
+  view = store.view()
+  first = each(0..=7)
+  second = each(first..=7)
+  expect view.advance(view.advance(beginning(), :version(first)), :version(second)).snapshot
+    == view.without_baselines().snapshot(:version(second))
 }
