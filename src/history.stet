@@ -7,6 +7,7 @@ pub type Version = Int where it >= 0
 
 // Where a version stands in the history.
 pub data Stamp { version: Version = 0, time: Moment = Moment.epoch() }
+pub Stamp is Bytes
 
 pub data Publication { stamp: Stamp, changes: List<Change> }
 pub Publication is Bytes { is_saved = true }
@@ -43,4 +44,8 @@ pub fn AsOf.includes(self, stamp: Stamp) -> Bool {
 pub fn Snapshot.after(take self, publication: Publication) -> Snapshot {
   if not publication.stamp.follows(@stamp) { fail OutOfSequence {} }
   Snapshot { stamp: publication.stamp, rules: @rules.after(publication.changes) }
+}
+
+pub Stamp is Shown {
+  fn text(self) -> Text { "v{@version} {@time}" }
 }

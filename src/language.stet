@@ -11,6 +11,7 @@ pub type Query =
   | list(AsOf, filter: Parts)
   | first_match(AsOf, Packet)
   | compare(AsOf, AsOf)
+  | history(Id)
   | versions
 
 // `found` is none at the end of a statement.
@@ -45,6 +46,10 @@ fn Parser.statement(edit self) -> Statement {
   if @accept("list") { return :query(:list(@optional_as_of(), @optional_filter())) }
   if @accept("match") { return :query(:first_match(@optional_as_of(), @packet())) }
   if @accept("compare") { return :query(:compare(@as_of(), @as_of())) }
+  if @accept("trace") {
+    return :query(:history(@value("a rule, such as r7", parse_id)))
+  }
+
   if @accept("versions") { return :query(:versions) }
   fail @error("a statement, such as list or insert")
 }

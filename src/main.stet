@@ -2,6 +2,7 @@ import cli
 import io
 import system
 import ./language { SyntaxError }
+import ./rule_history { NoSuchRule }
 import ./rule_set { Refusal }
 import ./session { Session }
 import ./store { Store }
@@ -19,6 +20,7 @@ import ./store { Store }
 //   list [at WHEN] [where PARTS]
 //   match [at WHEN] from ADDRESS to ADDRESS port N
 //   compare WHEN WHEN
+//   trace ID
 //   versions
 //
 //   PARTS  any of: allow|block, from ADDRESSES, to ADDRESSES, port N[-M]
@@ -81,6 +83,7 @@ fn main() -> u8 {
     (exit, message): (Exit, Text) = match failure {
       SyntaxError(e) => (:misspelled, "{e}")
       Refusal(e) => (:refused, "the change set is refused: {e}")
+      NoSuchRule(e) => (:refused, "there is no rule r{e.id}")
       session.Problem(e) => (if e is :receipt_lost(_, _) { :unconfirmed } else { :refused }, "{e}")
       store.Problem(e) => (exit_for(e), "{e}")
       io.Error(e) => (if e.reason is :closed { :closed_pipe } else { :storage }, "{e}")

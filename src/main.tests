@@ -75,6 +75,23 @@ test "two versions are compared by what stood in each" with scenarios {
   })
 }
 
+test "a trace shows what each publication did to one rule" with scenarios {
+  with_store(() => {
+    _ = ok("insert block before r1; delete r2; publish")
+    _ = ok("edit r1 port 1; edit r1 port 2222; move r1 last; publish")
+    _ = ok("delete r1; insert allow; delete new1; publish")
+    changed = "allow from 10.0.0.0/8 to any port 2222"
+    expect ok("trace r1", each("", "--from-beginning")) == lines([
+      "v1 {time_of(1)} inserted r1 at 1: {ssh}",
+      "v3 {time_of(3)} moved r1 from 2 to 3: {changed}",
+      "v3 {time_of(3)} edited r1 at 3: {ssh} => {changed}",
+      "v4 {time_of(4)} deleted r1 at 3: {changed}",
+    ])
+    expect ok("trace r5") == "v4 {time_of(4)} inserted and deleted r5\n"
+    expect run_command("fw trace r6") == failure(1, "there is no rule r6")
+  })
+}
+
 test "a time finds the version that stood then" with scenarios {
   with_store(() => {
     wait(1m)

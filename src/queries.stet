@@ -3,7 +3,8 @@ import ./difference
 import ./history { Snapshot }
 import ./language { Query }
 import ./rule { Packet, Parts }
-import ./rule_set { Entry }
+import ./rule_history
+import ./rule_set { Entry, Id }
 import ./store { View }
 
 pub fn answer(view: View, query: Query) -> Text {
@@ -11,6 +12,7 @@ pub fn answer(view: View, query: Query) -> Text {
     :list(as_of, filter) => list(view.snapshot(as_of), filter)
     :first_match(as_of, packet) => first_match(view.snapshot(as_of), packet)
     :compare(before, after) => compare(view.snapshot(before), view.snapshot(after))
+    :history(id) => trace_rule(view, id)
     :versions => versions(view)
   }
 }
@@ -45,11 +47,21 @@ fn compare(before: Snapshot, after: Snapshot) -> Text {
   text
 }
 
+fn trace_rule(view: View, id: Id) -> Text {
+  var text = ""
+  for event in rule_history.events(view, id) {
+    what = if event.difference is some(found) { "{found}" } else { "inserted and deleted r{id}" }
+    text.add("{event.stamp} {what}\n")
+  }
+
+  text
+}
+
 fn versions(view: View) -> Text {
   var text = "", log = view.whole_log()
   while log.next() is some(publication) {
     changes = publication.changes.size.with_noun("change", "changes")
-    text.add("v{publication.stamp.version} {publication.stamp.time} {changes}\n")
+    text.add("{publication.stamp} {changes}\n")
   }
 
   text

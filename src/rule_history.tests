@@ -1,0 +1,48 @@
+import system { FakeDisk }
+import ./model { Model, Small, Step, first_steps }
+import ./store { Store }
+
+with Fs, Disk, FileInfo, FileControl = FakeDisk.new()
+
+fn Model.standing(self, id: Id) -> Standing? {
+  index = try @rows.find_where(row => row.id == id)
+  Standing { id, position: index + 1, rule: @rows[index].rule() }
+}
+
+test "a trace agrees with the model, from baselines or from the beginning" (
+  steps: List<Step>,
+  size: Small,
+  interval: Small,
+  traced: Small,
+) {
+  fw = Store { folder: "fw", baseline_interval: interval }
+  fw.create()
+  var state = Model {}, expected = List<(Int, Difference?)>()
+  for change_set in (first_steps() + steps).chunks(size) {
+    next = state.after(change_set) else continue
+    version = fw.publish(change_set.map(step => step.change())).version
+    match (state.standing(traced), next.standing(traced)) {
+      (none, none) => if state.ids_used < traced <= next.ids_used { expected.push((version, none)) }
+      (none, some(now)) => expected.push((version, :inserted(now)))
+      (some(was), none) => expected.push((version, :deleted(was)))
+      (some(was), some(now)) => {
+        if change_set.any(step => step is :move(:r(id), _) and id == traced) {
+          expected.push((version, :moved(was, now)))
+        }
+
+        if was.rule != now.rule { expected.push((version, :edited(was, now))) }
+      }
+    }
+
+    state = next
+  }
+
+  for view in [fw.view(), fw.view().without_baselines()] {
+    if traced > state.ids_used {
+      expect events(view, traced) fails NoSuchRule { .. }
+    } else {
+      expect events(view, traced).map(event => (Int(event.stamp.version), event.difference))
+        == expected
+    }
+  }
+}
