@@ -45,7 +45,7 @@ test "whatever fails, every acknowledged publication survives" with scenarios {
     power_loss()
     move_clock(day * 3650)  // A fault may have set the clock back, which rightly gets a warning.
     _ = ok("delete r1; publish")
-    expect ok("list") == ok("list", "--from-beginning")
+    expect ok("list") == ok("list", "--from-beginning") and ok("verify").starts_with("verified")
     for index, output in outputs {
       if output.is_empty() {
         expect ok("list where port {11 + index}").count("port {11 + index}") is 0 | 2

@@ -13,6 +13,7 @@ pub type Query =
   | compare(AsOf, AsOf)
   | history(Id)
   | versions
+  | verify
 
 // `found` is none at the end of a statement.
 pub data SyntaxError { expected: Text, found: Text? }
@@ -51,6 +52,7 @@ fn Parser.statement(edit self) -> Statement {
   }
 
   if @accept("versions") { return :query(:versions) }
+  if @accept("verify") { return :query(:verify) }
   fail @error("a statement, such as list or insert")
 }
 

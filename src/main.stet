@@ -22,6 +22,7 @@ import ./store { Store }
 //   compare WHEN WHEN
 //   trace ID
 //   versions
+//   verify                        check every baseline against a replay from the beginning
 //
 //   PARTS  any of: allow|block, from ADDRESSES, to ADDRESSES, port N[-M]
 //   PLACE  first, last, before RULE or after RULE

@@ -1,4 +1,5 @@
 import server/scenarios { CommandResult, move_clock, run_command, start_command, wait }
+import server/scenarios { remove_file, write_file }
 import ./commands { failure, lines, ok }
 
 const ssh = "allow from 10.0.0.0/8 to any port 22"
@@ -140,6 +141,26 @@ test "a change set is refused entirely if someone has since deleted one of its r
     expect slow.wait_for_exit(1m) == 1 and slow.stdout() == ""
     expect slow.stderr() == "rulehist: line 3: the change set is refused: r2 has been deleted\n"
     expect ok("list") == lines(["v2: 2 rules", "1 r1 {ssh}", "2 r3 {rest}"])
+  })
+}
+
+test "a damaged baseline is skipped with a warning, and a damaged log is an error" with scenarios {
+  with_store(() => {
+    _ = ok("delete r1; publish", "--baseline-every 1")
+    expected = ok("list")
+    expect ok("verify") == "verified the log up to v2, and 1 baseline\n"
+
+    write_file("fw/baseline-2", "junk")
+    damage = "baseline-2 is damaged, and can safely be removed"
+    warning = "rulehist: warning: skipping a baseline: {damage}\n"
+    expect run_command("fw list") == CommandResult { stdout: expected, stderr: warning }
+    expect ok("list", "--from-beginning") == expected
+    expect run_command("fw verify") == failure(3, damage)
+
+    remove_file("fw/baseline-2")
+    expect ok("verify") == "verified the log up to v2, and 0 baselines\n"
+    write_file("fw/log", "junk")
+    expect run_command("fw list") == failure(3, "the log is damaged at v1")
   })
 }
 

@@ -14,6 +14,7 @@ pub fn answer(view: View, query: Query) -> Text {
     :compare(before, after) => compare(view.snapshot(before), view.snapshot(after))
     :history(id) => trace_rule(view, id)
     :versions => versions(view)
+    :verify => verify(view)
   }
 }
 
@@ -65,4 +66,9 @@ fn versions(view: View) -> Text {
   }
 
   text
+}
+
+fn verify(view: View) -> Text {
+  baselines = view.verify().with_noun("baseline", "baselines")
+  "verified the log up to v{view.latest_version()}, and {baselines}\n"
 }

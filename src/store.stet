@@ -162,7 +162,7 @@ pub fn beginning() -> Replay { Replay {} }
 
 // Carries a replay forward to `as_of`, by way of a baseline if there's one in between.
 pub fn View.advance(self, take start: Replay, as_of: AsOf) -> Replay {
-  if as_of is :version(version) and version > @head.latest.stamp.version {
+  if as_of is :version(version) and version > @latest_version() {
     fail Problem.no_such_version(version)
   }
 
@@ -197,6 +197,25 @@ fn View.newest_baseline(self, later_than: Version, as_of: AsOf) -> Replay? {
 
   none
 }
+
+// Replays the whole log, and checks that each baseline is what that gives. Returns how many
+// baselines it checked.
+pub fn View.verify(self) -> Int {
+  log_only = @without_baselines()
+  var replay = beginning(), checked = 0
+  for mark in @head.baselines {
+    replay = log_only.advance(replay, :version(mark.stamp.version))
+    if replay.log_size != mark.log_size { fail Problem.damaged_head }
+    baseline = @store.read_baseline(mark.stamp) else continue
+    if baseline != replay.snapshot { fail Problem.damaged_baseline(mark.stamp.version) }
+    checked += 1
+  }
+
+  _ = log_only.advance(replay, :latest)
+  checked
+}
+
+pub fn View.latest_version(self) -> Version { @head.latest.stamp.version }
 
 pub fn View.whole_log(self) -> LogReader { @log_from(Mark {}) }
 

@@ -72,6 +72,8 @@ test "a folder that isn't a store isn't taken for an empty one" {
   expect store.publish([append]) fails Problem.not_a_store
 }
 
+fn Store.verify(self) -> Int { @view().verify() }
+
 fn Store.baseline_versions(self) -> List<Version> {
   @view().head.baselines.map(mark => mark.stamp.version)
 }
@@ -157,11 +159,13 @@ test "damage to any file gives the right answer or a failure" (file: u8, positio
   store = new_store(2)
   for _ in 0..5 { _ = store.publish([append]) }
   name = ["head", "log", "baseline-2", "baseline-4"][file % 4]
-  var contents = io.read("fw/{name}")
+  original = io.read("fw/{name}")
+  var contents = copy original
   at = Int(position) % contents.size
   if flip is some(bits) { contents[at] ^= bits } else { contents.truncate(at) }
   io.save("fw/{name}", contents)
 
+  if contents != original { expect store.verify() fails Problem(_) }
   for version in 0..=5 {
     ids = store.ids(:version(version)) catch Problem(problem) {
       expect (name, problem) is ("head", :damaged_head) | ("log", :damaged_log(_))
@@ -180,4 +184,12 @@ test "a replay that goes on from an earlier version ends up the same" {
   second = each(first..=7)
   expect view.advance(view.advance(beginning(), :version(first)), :version(second)).snapshot
     == view.without_baselines().snapshot(:version(second))
+}
+
+test "verify finds a baseline that's well formed but wrong" {
+  store = new_store(1)
+  _ = store.publish([append])
+  expect store.verify() == 1
+  expect store.try_save_baseline(Snapshot { stamp: store.view().head.latest.stamp })
+  expect store.verify() fails Problem.damaged_baseline(1)
 }
