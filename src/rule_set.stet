@@ -1,4 +1,6 @@
 // The ordered rules, and the change sets that turn one order into the next.
+part rule_set_spec
+
 import bytes { Bytes }
 import ./rule { Packet, Parts, Rule }
 
@@ -23,24 +25,100 @@ pub type Change = insert(Rule, Place) | update(Ref, Parts) | move(Ref, Place) | 
 
 pub type Refusal = deleted(Ref) | unknown(Ref) | beside_itself(Ref)
 
-pub fn empty() -> RuleSet { RuleSet {} }
+pub fn empty() -> RuleSet {
+  claim result.entries.is_empty() and result.has_sound_ids()
+
+  RuleSet {}
+}
 
 pub fn RuleSet.find(self, id: Id) -> Size? { @entries.find_where(entry => entry.id == id) }
 
 // The index of the rule that decides what happens to the packet.
 pub fn RuleSet.first_match(self, packet: Packet) -> Size? {
+  claim (result is none) == every entry in @entries { not entry.rule.matches(packet) }
+  claim if result is some(at) {
+    @entries[at].rule.matches(packet) and every i in 0..at { not @entries[i].rule.matches(packet) }
+  }
+
   @entries.find_where(entry => entry.rule.matches(packet))
 }
 
 // Applies a change set in order. It consumes the rule set, so a refusal leaves no half-changed one.
 pub fn RuleSet.after(take self, changes: [Change]) -> RuleSet {
+  // Every change is made, in order, or else the change set is refused.
+  claim if succeeds {
+    after_all((old self).listing(), changes) == result.listing()
+  } else {
+    after_all((old self).listing(), changes) is none
+  }
+
+  // A change set that refers to a rule that isn't there is refused.
+  claim every id: Id {
+    if not (old self).has(id) and any change in changes { change.refers_to(:published(id)) } {
+      fails
+    }
+  }
+
+  // A deleted rule's id never comes back, and no two rules share one.
+  claim if succeeds {
+    result.next_id >= old @next_id
+      and every entry in result.entries { entry.id >= old @next_id or (old self).has(entry.id) }
+  }
+
+  claim if succeeds and (old self).has_sound_ids() { result.has_sound_ids() }
+
   first_new = @next_id
-  for change in changes { @apply(change, first_new) }
+  for done, change in changes {
+    invariant after_all((old self).listing(), changes[..done]) == @listing()
+    invariant @next_id >= first_new
+    invariant every entry in @entries { entry.id >= first_new or (old self).has(entry.id) }
+    invariant if (old self).has_sound_ids() { @has_sound_ids() }
+    invariant every id: Id {
+      if any made in changes[..done] { made.refers_to(:published(id)) } { (old self).has(id) }
+    }
+
+    @apply(change, first_new)
+  }
+
   self
 }
 
 // `first_new` is the id of the change set's first insertion.
 fn RuleSet.apply(edit self, change: Change, first_new: Id) {
+  claim if succeeds {
+    after_one((old self).listing(), change, first_new) == @listing()
+  } else {
+    after_one((old self).listing(), change, first_new) is none
+  }
+
+  // The other rules keep their contents and their order.
+  claim if succeeds {
+    subject = match change {
+      :insert(_, _) => old @next_id
+      :update(ref, _) | :move(ref, _) | :delete(ref) => ref.id(first_new)
+    }
+
+    @entries.filter(entry => entry.id != subject)
+      == (old @entries).filter(entry => entry.id != subject)
+  }
+
+  // It adds no id but a new one, and finds every published rule that it names.
+  claim if succeeds {
+    @next_id >= old @next_id
+      and every entry in @entries { entry.id >= old @next_id or (old self).has(entry.id) }
+  }
+
+  claim every id: Id {
+    if succeeds and change.refers_to(:published(id)) { id < first_new and (old self).has(id) }
+  }
+
+  claim if succeeds and (old self).has_sound_ids() { @has_sound_ids() }
+
+  // A rule that's deleted is gone.
+  claim if succeeds and (old self).has_sound_ids() and change is :delete(ref) {
+    not @has(ref.id(first_new))
+  }
+
   match change {
     :insert(rule, place) => {
       @entries.insert(@gap(place, first_new), Entry { id: @next_id, rule: Frozen.of(rule) })
@@ -56,7 +134,10 @@ fn RuleSet.apply(edit self, change: Change, first_new: Id) {
       }
 
       entry = @entries.remove(@position(ref, first_new))
+      spec others = @entries.filter(other => other.id != ref.id(first_new))
+      prove others == (old @entries).filter(other => other.id != ref.id(first_new))
       @entries.insert(@gap(place, first_new), entry)
+      prove others == @entries.filter(other => other.id != ref.id(first_new))
     }
     :delete(ref) => @entries.remove(@position(ref, first_new))
   }
