@@ -31,3 +31,5 @@ pub fn unwrap(framed: [u8]) -> [u8]? {
 fn checksum(record: [u8]) -> u32 {
   crc.crc32c(crc.crc32c(0, u64(record.size).le_bytes()), record)
 }
+
+pub proof fn reads_back(record: [u8]) { claim unwrap(wrap(record)) == record }

@@ -24,6 +24,9 @@ pub data OutOfSequence {}
 // Times always rise, even if the clock goes back, so that a new version never changes what stood at
 // the time of an older one.
 pub fn Stamp.next(self, now: Moment) -> Stamp {
+  claim result.version == @version + 1
+  claim if now > @time { result.time == now }
+
   Stamp { version: @version + 1, time: max(now, @time + 1us) }
 }
 
@@ -42,8 +45,38 @@ pub fn AsOf.includes(self, stamp: Stamp) -> Bool {
 
 // Publishing and replaying both go through here, so they can't disagree.
 pub fn Snapshot.after(take self, publication: Publication) -> Snapshot {
+  claim if succeeds {
+    result.stamp == publication.stamp and result.rules == (old @rules).after(publication.changes)
+  }
+
+  claim if publication.stamp.follows(old @stamp)
+      and (old @rules).after(publication.changes) succeeds {
+    succeeds
+  }
+
+  // A new version is never the answer for an older one's number or time.
+  claim if succeeds {
+    not AsOf.version(old @stamp.version).includes(result.stamp)
+      and not AsOf.time(old @stamp.time).includes(result.stamp)
+  }
+
+  // A query that includes a version includes those before it, so a baseline skips nothing that a
+  // replay from the beginning would have stopped at.
+  claim every as_of: AsOf {
+    if succeeds and as_of.includes(result.stamp) { as_of.includes(old @stamp) }
+  }
+
   if not publication.stamp.follows(@stamp) { fail OutOfSequence {} }
   Snapshot { stamp: publication.stamp, rules: @rules.after(publication.changes) }
+}
+
+// A baseline holds all that a replay knows, so replay goes on from it just as it would have.
+pub proof fn baseline_reads_back(snapshot: Snapshot) {
+  claim bytes.try_decode<Snapshot>(bytes.encode(snapshot)) == snapshot
+}
+
+pub proof fn publication_reads_back(publication: Publication) {
+  claim bytes.try_decode<Publication>(bytes.encode(publication)) == publication
 }
 
 pub Stamp is Shown {

@@ -37,6 +37,13 @@ pub Ports is Bytes
 pub Rule is Bytes
 
 pub fn Rule.with_parts(self, parts: Parts) -> Rule {
+  // A part that's named is set, and one that isn't is kept.
+  claim parts.action == result.action or (parts.action is none and result.action == @action)
+  claim parts.source == result.source or (parts.source is none and result.source == @source)
+  claim parts.destination == result.destination
+    or (parts.destination is none and result.destination == @destination)
+  claim parts.ports == result.ports or (parts.ports is none and result.ports == @ports)
+
   Rule {
     action: parts.action else @action,
     source: parts.source else @source,

@@ -28,6 +28,10 @@ pub fn Session.finish(take self) {
 }
 
 fn Session.run(edit self, statement: Statement) {
+  // Only `publish` writes, so gathering changes and asking questions leave no trace.
+  claim if statement is not :publish { Store.publish never called }
+  claim never uses files except [files.read, io.lock, Store.publish]
+
   match statement {
     :change(change) => @pending.push(change)
     :publish => @publish()
@@ -42,6 +46,8 @@ fn Session.view(self) -> View {
 }
 
 fn Session.publish(edit self) {
+  claim before acknowledge(receipt) { Store.publish returned receipt }
+
   if @pending.is_empty() { fail Problem.nothing_to_publish }
   acknowledge(@store.publish(replace(edit @pending, [])))
 }

@@ -72,6 +72,21 @@ pub fn Store.view(self) -> View {
 
 // Checks the changes against the latest rules, and makes them the next version.
 pub fn Store.publish(self, changes: [Change]) -> Receipt {
+  // Nothing is written for a change set that's refused.
+  claim before Store.append(_, _, written) { Snapshot.after(_, written) returned _ }
+  claim before Store.try_save_baseline(_, saved) { Snapshot.after returned saved }
+
+  // The head is replaced only once the log is synced, and there's no receipt until both are done.
+  claim before Store.save_head(_, _) { Store.append returned _ }
+  claim if succeeds { Store.save_head returned _ }
+  claim never uses files except [
+    files.read,
+    io.lock,
+    Store.append,
+    Store.try_save_baseline,
+    Store.save_head,
+  ]
+
   _lock = @lock(is_shared: false)
   view = @read_view()
   Replay { snapshot: previous, changes_replayed, .. } = take view.advance(beginning(), :latest)
@@ -118,6 +133,11 @@ fn Store.read_view(self) -> View {
 
 // Returns the log's new size, once the publication is on the disk.
 fn Store.append(self, latest: Mark, publication: Publication) -> Size {
+  // It cuts off only what's past the last publication.
+  claim before io.Appender.cut_to(_, size) { size == latest.log_size }
+  claim before io.Appender.sync(_) { io.Appender.add returned _ }
+  claim if succeeds { io.Appender.sync returned _ }
+
   var log = io.open_appender("{@folder}/log")
   if log.size < latest.log_size { fail Problem.damaged_log(latest.stamp.version) }
   log.cut_to(latest.log_size)
@@ -126,7 +146,11 @@ fn Store.append(self, latest: Mark, publication: Publication) -> Size {
   log.size
 }
 
-fn Store.save_head(self, head: Head) { io.save("{@folder}/head", frame.wrap(bytes.encode(head))) }
+fn Store.save_head(self, head: Head) {
+  claim if succeeds { io.save(durable: true) returned _ }
+
+  io.save("{@folder}/head", frame.wrap(bytes.encode(head)))
+}
 
 fn Store.baseline_path(self, version: Version) -> Path { "{@folder}/baseline-{version}" }
 
