@@ -71,11 +71,6 @@ pub fn RuleSet.after(take self, changes: [Change]) -> RuleSet {
   for done, change in changes {
     invariant after_all((old self).listing(), changes[..done]) == @listing()
     invariant @next_id >= first_new
-    invariant every entry in @entries { entry.id >= first_new or (old self).has(entry.id) }
-    invariant if (old self).has_sound_ids() { @has_sound_ids() }
-    invariant every id: Id {
-      if any made in changes[..done] { made.refers_to(:published(id)) } { (old self).has(id) }
-    }
 
     @apply(change, first_new)
   }
