@@ -124,7 +124,8 @@ fn Store.lock(self, is_shared: Bool) -> io.Lock {
 
 fn Store.read_view(self) -> View {
   saved = io.read("{@folder}/head") catch io.Error { reason: :missing, .. } {
-    fail Problem.not_a_store
+    has_history = io.stat("{@folder}/log") is some(log) and log.size > 0
+    fail if has_history { Problem.damaged_head } else { Problem.not_a_store }
   }
 
   record = frame.unwrap(saved) else fail Problem.damaged_head
@@ -268,7 +269,7 @@ pub Problem is Shown {
       :not_a_store => "there is no store here: `init` makes one"
       :not_empty => "this folder has a history already"
       :no_such_version(version) => "v{version} hasn't been published"
-      :damaged_head => "the store's head file is damaged"
+      :damaged_head => "the store's head file is damaged or missing"
       :damaged_log(version) => "the log is damaged at v{version}"
       :damaged_baseline(version) => "baseline-{version} is damaged, and can safely be removed"
       :unconfirmed(version, e) => "v{version} may or may not have been published: {e}"

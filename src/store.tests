@@ -193,3 +193,10 @@ test "verify finds a baseline that's well formed but wrong" {
   expect store.try_save_baseline(Snapshot { stamp: store.view().head.latest.stamp })
   expect store.verify() fails Problem.damaged_baseline(1)
 }
+
+test "a history that has lost its head is reported as damaged" {
+  store = new_store()
+  _ = store.publish([append])
+  io.remove("fw/head")
+  expect store.view() fails Problem.damaged_head
+}
