@@ -16,3 +16,23 @@
 5. An edit does what it says, and the other rules keep their contents and their order.
 6. What the history says about a past version never changes.
 7. Damaged files are reported, and never give me a wrong answer.
+
+## Other rules that a user would notice
+- A query sees only what's published, and not its own run's gathered changes.
+- A change set is checked when it's published, against the rules as they are then. It's also refused
+  if it refers to a rule that it has itself deleted, or moves a rule next to itself.
+- Publishing an empty change set is an error. One whose changes cancel out still makes a version.
+- A version stands from its own time, to the microsecond. A time before v1 gives the empty v0, and a
+  time in the future gives the latest version.
+- When no rule matches a packet, `match` says so, and assumes no default action.
+- A network with bits set after its prefix, such as 10.1.2.3/8, is refused. An IPv4 address in
+  IPv6's mapped form counts as IPv4, so `::/0` doesn't cover it.
+- `compare` shows net differences, and calls as few rules moved as it can find. When two neighbors
+  swap, it may name either. `trace` shows a move when a change set moved that very rule.
+- `trace` shows each publication's net effect, and not the steps within it.
+- A baseline that can't be saved gets a warning, and the publication goes ahead.
+- Damage in the log fails only the statements that read that part, so run `verify` to find all of
+  it.
+- A publication that was never acknowledged may still have been made, whole. If its run was killed
+  just as it replaced the head, queries show it, but a power cut soon after may still undo it.
+- `init` on a store with no publications succeeds and changes nothing.

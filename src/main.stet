@@ -32,7 +32,7 @@ data Options {
   store: cli.File,
   words: List<Text>,
   from_beginning: Bool,             // answer queries without using baselines
-  baseline_every: store.Interval?,  // save a baseline after N changes (by default, 1,000 or more)
+  baseline_every: store.Interval?,  // save a baseline after N changes instead of the usual number
 }
 
 Options is cli.Cli {
