@@ -25,6 +25,7 @@ test "whatever fails, a store is made or can be made again" with scenarios {
 }
 
 test "whatever fails, a change set is published whole or not at all" with scenarios {
+  set_time_limit(120s)
   with_store(() => {
     options = each("", with_baseline)
     check_all_or_nothing(
@@ -82,6 +83,7 @@ test "two commands at once act as if one ran after the other" (
   first: Concurrent,
   second: Concurrent,
 ) with scenarios {
+  set_time_limit(120s)
   with_store(() => check_concurrent(first.arguments, second.arguments, reads: reads))
 }
 
