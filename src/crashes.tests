@@ -1,4 +1,5 @@
 // Kills, power cuts, failing disks and other users, at each of a command's file operations.
+import sim
 import tasks
 import server/scenarios { check_all_or_nothing, check_concurrent, power_loss, run_command }
 import server/scenarios { day, move_clock, start_command, wait }
@@ -9,6 +10,9 @@ const reads: List<Text> = ["fw list", "fw list at v1", "fw --from-beginning list
 
 // With this, every publication writes a baseline.
 const with_baseline = "--baseline-every 1"
+
+// This is more file operations than one publication makes.
+const last_operation = 90
 
 fn with_store(scene: fn()) {
   scenarios.run(main.main, autostart: false, () => {
@@ -97,5 +101,26 @@ test "of several users who delete one rule at once, exactly one is published" wi
     for user, code in codes {
       expect ok("list").contains("port {100 + user}") == (code == 0)
     }
+  })
+}
+
+test "a query for a past time gives the same answer during a publication as after it"
+    with scenarios {
+  with_store(() => {
+    operation = each(1..=last_operation)
+    (_, asked) = sim.pause_at_file_operation(
+      operation,
+      5s,
+      () => ok("delete r1; publish"),
+      _ => {
+        wait(1s)
+        query = "list at {Clock.now()}"
+        wait(1s)
+        (query, ok(query))
+      },
+    )
+
+    if operation == last_operation { expect asked is none }  // So no operation was left out.
+    if asked is some((query, answer)) { expect ok(query) == answer }
   })
 }

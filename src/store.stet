@@ -66,12 +66,18 @@ pub fn Store.create(self) {
 // This waits for a publication that's under way, which has its time already. Otherwise a query for
 // that time could give one answer now and another later.
 pub fn Store.view(self) -> View {
+  claim before Store.read_view(_) { Store.lock returned _ }
+
   _lock = @lock(is_shared: true)
   @read_view()
 }
 
 // Checks the changes against the latest rules, and makes them the next version.
 pub fn Store.publish(self, changes: [Change]) -> Receipt {
+  // It keeps everyone else out before it looks at the history or the clock.
+  claim before Store.read_view(_) { Store.lock(is_shared: false) returned _ }
+  claim before Clock.now() { Store.lock(is_shared: false) returned _ }
+
   // Nothing is written for a change set that's refused.
   claim before Store.append(_, _, written) { Snapshot.after(_, written) returned _ }
   claim before Store.try_save_baseline(_, saved) { Snapshot.after returned saved }
@@ -117,6 +123,8 @@ fn Store.is_baseline_due(self, changes_since: Int, rule_count: Size) -> Bool {
 }
 
 fn Store.lock(self, is_shared: Bool) -> io.Lock {
+  claim if succeeds { io.lock(shared: is_shared) returned _ }
+
   io.lock("{@folder}/", shared: is_shared) catch io.Error { reason: :missing, .. } {
     fail Problem.not_a_store
   }
