@@ -257,6 +257,17 @@ fn View.log_from(self, start: Mark) -> LogReader {
 }
 
 pub fn LogReader.next(edit self) -> Publication? {
+  // Versions come one by one and times only rise, up to the very mark that the head gives.
+  claim if succeeds { (result is none) == (old @read == @end) }
+  claim if succeeds and result is some(publication) {
+    publication.stamp.version == old @read.stamp.version + 1
+      and publication.stamp.time > old @read.stamp.time
+      and @read.stamp == publication.stamp
+  }
+
+  // Nothing comes from past that mark, where the bytes weren't published.
+  claim if succeeds and result is not none { @read.log_size <= @end.log_size }
+
   if @read == @end { return none }
   damaged = Problem.damaged_log(@read.stamp.version + 1)
   header = @file.read_exact(@read.log_size, frame.header_size) else fail damaged

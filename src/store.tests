@@ -200,3 +200,73 @@ test "a history that has lost its head is reported as damaged" {
   io.remove("fw/head")
   expect store.view() fails Problem.damaged_head
 }
+
+// Writes a log whose checksums are all right, and a head that ends where it does.
+fn Store.forge_log(self, publications: [Publication]) {
+  var latest = Mark {}
+  for publication in publications {
+    latest = Mark { stamp: publication.stamp, log_size: @append(latest, publication) }
+  }
+
+  @save_head(Head { latest })
+}
+
+fn inserting(version: Version, seconds: Int) -> Publication {
+  Publication { stamp: Stamp { version, time: Moment.from_seconds(seconds) }, changes: [append] }
+}
+
+test "a publication that's skipped, repeated or back-dated is damage, even with no replay" {
+  store = new_store()
+  second = each(inserting(3, 20), inserting(1, 10), inserting(2, 10), inserting(2, 9))
+  store.forge_log([inserting(1, 10), second, inserting(second.stamp.version + 1, 30)])
+
+  // This is how `versions` and `trace` read the log.
+  var log = store.view().whole_log()
+  expect log.next() == inserting(1, 10)
+  expect log.next() fails Problem.damaged_log(2)
+
+  expect store.ids(:time(Moment.from_seconds(15))) fails Problem.damaged_log(2)
+  expect store.verify() fails Problem.damaged_log(2)
+}
+
+test "a logged change set that would be refused is damage" {
+  store = new_store()
+  refused = Publication { ..inserting(2, 20), changes: [:delete(:published(9))] }
+  store.forge_log([inserting(1, 10), refused])
+  expect store.ids(:latest) fails Problem.damaged_log(2)
+}
+
+test "a log that doesn't end as its head says is damaged" {
+  store = new_store()
+  store.forge_log([inserting(1, 10), inserting(2, 20)])
+  end = store.view().head.latest
+  store.save_head(Head {
+    latest: each(
+      Mark { ..end, stamp: inserting(2, 21).stamp },
+      Mark { ..end, stamp: inserting(1, 10).stamp },
+      Mark { ..end, log_size: end.log_size - 1 },
+      Mark { ..end, log_size: end.log_size + 1 },
+    ),
+  })
+
+  expect store.ids(:latest) fails Problem.damaged_log(_)
+}
+
+test "verify finds a head that puts a baseline at the wrong place in the log" {
+  store = new_store(1)
+  for _ in 0..3 { _ = store.publish([append]) }
+  var head = copy store.view().head
+  marks = copy head.baselines
+  head.baselines[1].log_size = each(marks[0].log_size, marks[1].log_size + 1, marks[2].log_size)
+  store.save_head(head)
+  io.remove(each("fw/baseline-2", "fw/other"))
+  expect store.verify() fails Problem.damaged_head
+}
+
+test "a baseline with the right version but another time isn't believed" {
+  store = new_store(1)
+  _ = store.publish([append])
+  stamp = store.view().head.latest.stamp
+  expect store.try_save_baseline(Snapshot { stamp: Stamp { ..stamp, time: stamp.time - 1us } })
+  expect store.ids(:latest) == [1]
+}
