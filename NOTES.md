@@ -31,6 +31,10 @@
   swap, it may name either. `trace` shows a move when a change set moved that very rule.
 - `trace` shows each publication's net effect, and not the steps within it.
 - A baseline that can't be saved gets a warning, and the publication goes ahead.
+- What a killed or failed publication wrote is erased by the next one that's accepted. Until then
+  it's on the disk, where no query shows it, since queries never write.
+- So a publication removes any `baseline-N` that the head doesn't list, such as a copy from another
+  store. If a leftover can't be removed, it warns and goes ahead, and the next one tries again.
 - Damage in the log fails only the statements that read that part, so run `verify` to find all of
   it.
 - A publication that was never acknowledged may still have been made, whole. If its run was killed

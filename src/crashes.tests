@@ -2,7 +2,7 @@
 import sim
 import tasks
 import server/scenarios { check_all_or_nothing, check_concurrent, power_loss, run_command }
-import server/scenarios { day, move_clock, start_command, wait }
+import server/scenarios { count_files_containing, day, main_host, move_clock, start_command, wait }
 import ./commands { ok }
 import ./main
 
@@ -10,6 +10,10 @@ const reads: List<Text> = ["fw list", "fw list at v1", "fw --from-beginning list
 
 // With this, every publication writes a baseline.
 const with_baseline = "--baseline-every 1"
+
+// An address that can be searched for in the files, and how it's stored.
+const marked_address = "7777:7777:7777:7777::"
+const marked_bytes = "wwwwwwww"
 
 // This is more file operations than one publication makes.
 const last_operation = 90
@@ -59,6 +63,27 @@ test "whatever fails, every acknowledged publication survives" with scenarios {
         expect ok("list at {version}").count("port {11 + index}") == 2
       }
     }
+  })
+}
+
+fn file_names() -> List<Text> {
+  main_host().edit_disk(disk => disk.files.keys()).filter(name => name.starts_with("fw/")).sorted()
+}
+
+test "whatever fails, the next publication erases what an unpublished one wrote" with scenarios {
+  set_time_limit(120s)
+  with_store(() => {
+    // The long change set outlasts the next record in the log, unless it's cut off.
+    changes = "insert block port 1; ".repeat(5) + "insert allow from {marked_address}"
+    _ = simulate(() => run_command("fw {with_baseline} '{changes}; publish'"))
+
+    move_clock(day * 3650)  // A fault may have set the clock back, which rightly gets a warning.
+    was_published = ok("delete r1; publish") == "published v3\n"
+    power_loss()
+
+    expect (count_files_containing(marked_bytes) > 0) == was_published
+    baselines = if ok("verify").ends_with(" 2 baselines\n") { [1, 2] } else { [1] }
+    expect file_names() == baselines.map(n => "fw/baseline-{n}") + ["fw/head", "fw/log"]
   })
 }
 

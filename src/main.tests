@@ -1,5 +1,5 @@
 import server/scenarios { CommandResult, move_clock, run_command, start_command, wait }
-import server/scenarios { remove_file, write_file }
+import server/scenarios { main_host, read_file, remove_file, write_file }
 import ./commands { failure, lines, ok }
 
 const ssh = "allow from 10.0.0.0/8 to any port 22"
@@ -161,6 +161,21 @@ test "a damaged baseline is skipped with a warning, and a damaged log is an erro
     expect ok("verify") == "verified the log up to v2, and 0 baselines\n"
     write_file("fw/log", "junk")
     expect run_command("fw list") == failure(3, "the log is damaged at v1")
+  })
+}
+
+test "a leftover that can't be removed gets a warning, and goes with a later publication"
+    with scenarios {
+  with_store(() => {
+    write_file("fw/baseline-2", "rules")
+    main_host().edit_disk(disk => disk.denied.push("fw/baseline-2"))
+    outcome = run_command("fw 'delete r1; publish'")
+    expect outcome.exit_code == 0 and outcome.stdout == "published v2\n"
+    expect outcome.stderr.starts_with("rulehist: warning: couldn't remove a leftover file: ")
+
+    main_host().edit_disk(disk => disk.denied.clear())
+    _ = ok("delete r2; publish")
+    expect read_file("fw/baseline-2") is none
   })
 }
 

@@ -8,7 +8,10 @@
 // head is replaced. So bytes past the head's end were never acknowledged and are cut off, and any
 // fault before it is damage. Published bytes never change, so a reader needs only one look at the
 // head to see a fixed history. A baseline only saves time, and counts only once the head lists it.
+// The next publication removes any other, along with the half-saved files that a crash leaves.
 import bytes { Bytes }
+import file_changes
+import file_trees
 import io
 import ./frame
 import ./history { AsOf, OutOfSequence, Publication, Snapshot, Stamp, Version }
@@ -79,6 +82,10 @@ pub fn Store.publish(self, changes: [Change]) -> Receipt {
   claim before Clock.now() { Store.lock(is_shared: false) returned _ }
 
   // Nothing is written for a change set that's refused.
+  claim before Store.remove_leftovers(_, head) {
+    Snapshot.after returned _ and any Store.read_view(_) returned view { view.head == head }
+  }
+
   claim before Store.append(_, _, written) { Snapshot.after(_, written) returned _ }
   claim before Store.try_save_baseline(_, saved) { Snapshot.after returned saved }
 
@@ -88,6 +95,7 @@ pub fn Store.publish(self, changes: [Change]) -> Receipt {
   claim never uses files except [
     files.read,
     io.lock,
+    Store.remove_leftovers,
     Store.append,
     Store.try_save_baseline,
     Store.save_head,
@@ -101,6 +109,9 @@ pub fn Store.publish(self, changes: [Change]) -> Receipt {
   now = Clock.now()
   publication = Publication { stamp: previous.stamp.next(now), changes }
   next = previous.after(publication) catch OutOfSequence(_) { panic("the next stamp follows") }
+
+  // A leftover is never read, so it needn't hold up a publication. The next one tries again.
+  @remove_leftovers(view.head) catch e { warning.print("couldn't remove a leftover file: {e}") }
 
   var head = copy view.head
   head.latest = Mark { stamp: next.stamp, log_size: @append(head.latest, publication) }
@@ -162,6 +173,37 @@ fn Store.save_head(self, head: Head) {
 }
 
 fn Store.baseline_path(self, version: Version) -> Path { "{@folder}/baseline-{version}" }
+
+fn baseline_version(file_name: Str) -> Version? {
+  Version.of(try (try file_name.strip_prefix("baseline-")).to_u64())
+}
+
+// Removes the files of publications that were interrupted, which hold rules that may never have
+// been published. The caller has the lock, and makes the removals durable by saving the head.
+fn Store.remove_leftovers(self, head: Head) {
+  // A baseline that the head lists is never removed.
+  claim before Store.remove_baseline(_, version) {
+    every mark in head.baselines { mark.stamp.version != version }
+  }
+
+  claim never uses files except [files.read, file_changes.remove_temps, Store.remove_baseline]
+
+  names = io.list_names(@folder)
+  if names.any(name => file_trees.is_unfinished(name)) { _ = file_changes.remove_temps(@folder) }
+
+  listed = Set.of(head.baselines.map(mark => mark.stamp.version))
+  for name in names {
+    if baseline_version(name) is some(version) and not listed.has(version) {
+      @remove_baseline(version)
+    }
+  }
+}
+
+// A folder by that name isn't ours.
+fn Store.remove_baseline(self, version: Version) {
+  path = @baseline_path(version)
+  if io.stat(path)?.kind == :file { io.remove(path, durable: false) }
+}
 
 // The publication goes ahead without its baseline, and the next one tries again.
 fn Store.try_save_baseline(self, snapshot: Snapshot) -> Bool {

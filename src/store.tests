@@ -270,3 +270,13 @@ test "a baseline with the right version but another time isn't believed" {
   expect store.try_save_baseline(Snapshot { stamp: Stamp { ..stamp, time: stamp.time - 1us } })
   expect store.ids(:latest) == [1]
 }
+
+test "a publication removes the baselines that the head doesn't list, and nobody else's files" {
+  store = new_store(2)
+  for _ in 0..4 { _ = store.publish([append]) }
+  others: List<Text> = ["baseline-", "baseline-02", "baseline-3.bak", "my-baseline-3", "notes"]
+  for name in others + ["baseline-1", "baseline-3", "baseline-5"] { io.save("fw/{name}", "rules") }
+
+  _ = store.publish([append])
+  expect io.list_names("fw") == (others + ["baseline-2", "baseline-4", "head", "log"]).sorted()
+}

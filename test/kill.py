@@ -40,8 +40,13 @@ for round_number in range(25):
             acknowledged[version] = f"from 10.0.{round_number}.{user} to any port {port}"
         writer.wait()
 
+    # One that saves no baseline still has to remove those that the killed writers left.
+    run("insert allow from 10.1.0.0 first; insert block from 10.1.0.0 last; publish")
+
 assert len(acknowledged) >= 25
-run("verify")
+listed = int(run("verify").split()[-2].replace(",", ""))
+names = set(os.listdir("fw")) - {"head", "log"}
+assert len(names) == listed and all(name.startswith("baseline-") for name in names), names
 listing = run("list")
 assert listing == run("--from-beginning", "list")
 
