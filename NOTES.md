@@ -39,4 +39,5 @@
   it.
 - A publication that was never acknowledged may still have been made, whole. If its run was killed
   just as it replaced the head, queries show it, but a power cut soon after may still undo it.
-- `init` on a store with no publications succeeds and changes nothing.
+- `init` on a store with no publications succeeds and changes nothing. It refuses a folder that has
+  lost its head but still has a log or a baseline, and other statements report that as damage.

@@ -59,11 +59,17 @@ pub fn Store.create(self) {
   io.make_folders(@folder)
   _lock = io.lock("{@folder}/")
 
-  // An empty log is what an interrupted creation leaves.
-  log = io.open_to_write("{@folder}/log")
-  if log.size() > 0 { fail Problem.not_empty }
-  if io.exists("{@folder}/head") and @read_view().head != Head {} { fail Problem.not_empty }
+  is_used = if io.exists("{@folder}/head") { @read_view().head != Head {} } else { @has_remains() }
+  if is_used { fail Problem.not_empty }
+  _ = io.open_to_write("{@folder}/log")
   @save_head(Head {})
+}
+
+// Whether a folder with no head has some of a history. An empty log isn't that, since it's what an
+// interrupted creation leaves.
+fn Store.has_remains(self) -> Bool {
+  (io.stat("{@folder}/log") is some(log) and log.size > 0)
+    or io.list_names(@folder).any(name => baseline_version(name) is not none)
 }
 
 // This waits for a publication that's under way, which has its time already. Otherwise a query for
@@ -143,8 +149,7 @@ fn Store.lock(self, is_shared: Bool) -> io.Lock {
 
 fn Store.read_view(self) -> View {
   saved = io.read("{@folder}/head") catch io.Error { reason: :missing, .. } {
-    has_history = io.stat("{@folder}/log") is some(log) and log.size > 0
-    fail if has_history { Problem.damaged_head } else { Problem.not_a_store }
+    fail if @has_remains() { Problem.damaged_head } else { Problem.not_a_store }
   }
 
   record = frame.unwrap(saved) else fail Problem.damaged_head

@@ -65,6 +65,23 @@ test "creating a store never erases a history, even one that has lost a file" {
   expect store.create() fails Problem.not_empty
 }
 
+test "creating a store doesn't give up the baselines that are all that's left of a history" {
+  store = new_store(1)
+  _ = store.publish([append])
+  for name in ["head", "log"] { io.remove("fw/{name}") }
+  expect store.create() fails Problem.not_empty
+}
+
+test "a first publication that was interrupted doesn't count as a history" {
+  store = new_store(1)
+  head = io.read("fw/head")
+  _ = store.publish([append])
+  io.save("fw/head", head)
+
+  expect store.create() succeeds
+  expect store.ids(:latest) == []
+}
+
 test "a folder that isn't a store isn't taken for an empty one" {
   io.make_folders("empty")
   store = Store { folder: each("empty", "missing") }
