@@ -1,4 +1,6 @@
 // One firewall rule: what it covers, and how it's written.
+part rule_spec
+
 import addr { Addr }
 import bytes { Bytes }
 
@@ -53,25 +55,52 @@ pub fn Rule.with_parts(self, parts: Parts) -> Rule {
 }
 
 pub fn Rule.matches(self, packet: Packet) -> Bool {
+  claim if @is_plain() { result == @covers(packet) }
+
   @source.has(packet.source)
     and @destination.has(packet.destination)
     and @ports.low <= packet.port <= @ports.high
 }
 
 fn Addresses.has(self, address: Addr) -> Bool {
+  claim if @is_plain() { result == @covers(address) }
+
   :network(network) = self else return true
   network.net().contains(address)
 }
 
 // Whether the rule has the filter's action, and covers some of the traffic that it describes.
 pub fn Rule.passes(self, filter: Parts) -> Bool {
+  claim if @is_plain() and filter.is_plain() {
+    result
+      == ((filter.action is none or filter.action == @action)
+        and any packet: Packet { @covers(packet) and filter.covers(packet) })
+  } by {
+    shared = @shared_with(filter)
+    prove if result { @covers(shared) and filter.covers(shared) }
+  }
+
   (filter.action else @action) == @action
     and @source.overlaps(filter.source else :anywhere)
     and @destination.overlaps(filter.destination else :anywhere)
     and @ports.overlaps(filter.ports else all_ports)
 }
 
+// A search for the rules that could have let a packet through never hides one that did.
+pub proof fn no_filter_hides_a_match(rule: Rule, filter: Parts, packet: Packet) {
+  require rule.is_plain(), filter.is_plain(), filter.action is none, filter.covers(packet)
+  claim if rule.matches(packet) { rule.passes(filter) }
+}
+
 fn Addresses.overlaps(self, other: Addresses) -> Bool {
+  claim if @is_plain() and other.is_plain() {
+    if result {
+      @covers(@shared_with(other)) and other.covers(@shared_with(other))
+    } else {
+      every address: Addr { not (@covers(address) and other.covers(address)) }
+    }
+  }
+
   (:network(ours), :network(theirs)) = (self, other) else return true
   ours.net().overlaps(theirs.net())
 }
@@ -79,12 +108,17 @@ fn Addresses.overlaps(self, other: Addresses) -> Bool {
 fn Ports.overlaps(self, other: Ports) -> Bool { @low <= other.high and other.low <= @high }
 
 fn Network.net(self) -> addr.Net {
+  claim result.prefix_length == @prefix_length
+  claim if addr.is_network_start(@first, @prefix_length) { result.first == @first }
+
   addr.Net.new(@first, @prefix_length) else panic("a Network's prefix fits its address")
 }
 
 // Reads "any", an address or a network. An IPv4 network in IPv6's mapped form, as servers often log
 // one, is read as IPv4, so that no host has two spellings that match different rules.
 pub fn parse_addresses(word: Str) -> Addresses? {
+  claim if result is some(addresses) { addresses.is_plain() }
+
   if word == "any" { return :anywhere }
   net = try addr.parse_net(word)
   first = net.first.unmapped()
