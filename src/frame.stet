@@ -4,7 +4,17 @@ import crc
 
 pub const header_size = 12
 
+// Whether these bytes are exactly one undamaged frame.
+pub spec fn is_intact(framed: [u8]) -> Bool {
+  framed.size >= header_size
+    and little_endian(framed[..8]) == framed.size - header_size
+    and little_endian(framed[8..header_size])
+      == crc.crc32c_of(crc.crc32c_of(0, framed[..8]), framed[header_size..])
+}
+
 pub fn wrap(record: [u8]) -> List<u8> {
+  claim is_intact(result) and result[header_size..] == record
+
   var framed = List<u8>()
   framed.put_le64(u64(record.size))
   framed.put_le32(checksum(record))
@@ -14,6 +24,11 @@ pub fn wrap(record: [u8]) -> List<u8> {
 
 // The size of the whole frame that begins with this header, if it's no more than `available`.
 pub fn size(header: [u8], available: Size) -> Size? {
+  claim if header.size == header_size {
+    whole = header_size + little_endian(header[..8])
+    if whole <= available { result is some(found) and found == whole } else { result is none }
+  }
+
   record_size = try Size.of(try header.le64(0))
   if record_size > available - header_size { return none }
   header_size + record_size
@@ -21,6 +36,8 @@ pub fn size(header: [u8], available: Size) -> Size? {
 
 // Returns the record, if these bytes are exactly one undamaged frame.
 pub fn unwrap(framed: [u8]) -> [u8]? {
+  claim if is_intact(framed) { result == framed[header_size..] } else { result is none }
+
   if size(framed, framed.size) != framed.size { return none }
   record = framed[header_size..]
   if framed.le32(8) != checksum(record) { return none }

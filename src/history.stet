@@ -43,6 +43,14 @@ pub fn AsOf.includes(self, stamp: Stamp) -> Bool {
   }
 }
 
+// Whether `next` is the version that the publication makes of this one.
+pub spec fn Snapshot.leads_to(self, publication: Publication, next: Snapshot) -> Bool {
+  next.stamp == publication.stamp
+    and next.stamp.version == @stamp.version + 1
+    and next.stamp.time > @stamp.time
+    and @rules.leads_to(publication.changes, next.rules)
+}
+
 // Publishing and replaying both go through here, so they can't disagree.
 pub fn Snapshot.after(take self, publication: Publication) -> Snapshot {
   claim if succeeds {
@@ -52,6 +60,11 @@ pub fn Snapshot.after(take self, publication: Publication) -> Snapshot {
   claim if publication.stamp.follows(old @stamp)
       and (old @rules).after(publication.changes) succeeds {
     succeeds
+  }
+
+  claim if succeeds { (old self).leads_to(publication, result) }
+  claim every next: Snapshot {
+    if (old self).leads_to(publication, next) { succeeds and result == next }
   }
 
   // A new version is never the answer for an older one's number or time.

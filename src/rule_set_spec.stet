@@ -33,6 +33,11 @@ spec fn Ref.id(self, first_new: Int) -> Int {
   }
 }
 
+// Whether the change set is accepted, and gives those rules.
+pub spec fn RuleSet.leads_to(self, changes: [Change], next: RuleSet) -> Bool {
+  after_all(@listing(), changes) == next.listing()
+}
+
 // The rules after a whole change set, or none if it's refused.
 spec fn after_all(start: Listing, changes: [Change]) -> Listing? {
   last = changes.last() else return start

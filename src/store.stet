@@ -9,6 +9,8 @@
 // fault before it is damage. Published bytes never change, so a reader needs only one look at the
 // head to see a fixed history. A baseline only saves time, and counts only once the head lists it.
 // The next publication removes any other, along with the half-saved files that a crash leaves.
+part store_spec
+
 import bytes { Bytes }
 import file_changes
 import file_trees
@@ -61,14 +63,14 @@ pub fn Store.create(self) {
 
   is_used = if io.exists("{@folder}/head") { @read_view().head != Head {} } else { @has_remains() }
   if is_used { fail Problem.not_empty }
-  _ = io.open_to_write("{@folder}/log")
+  _ = io.open_to_write(@log_path())
   @save_head(Head {})
 }
 
 // Whether a folder with no head has some of a history. An empty log isn't that, since it's what an
 // interrupted creation leaves.
 fn Store.has_remains(self) -> Bool {
-  (io.stat("{@folder}/log") is some(log) and log.size > 0)
+  (io.stat(@log_path()) is some(log) and log.size > 0)
     or io.list_names(@folder).any(name => baseline_version(name) is not none)
 }
 
@@ -163,7 +165,7 @@ fn Store.append(self, latest: Mark, publication: Publication) -> Size {
   claim before io.Appender.sync(_) { io.Appender.add returned _ }
   claim if succeeds { io.Appender.sync returned _ }
 
-  var log = io.open_appender("{@folder}/log")
+  var log = io.open_appender(@log_path())
   if log.size < latest.log_size { fail Problem.damaged_log(latest.stamp.version) }
   log.cut_to(latest.log_size)
   log.add(frame.wrap(bytes.encode(publication)))
@@ -176,6 +178,8 @@ fn Store.save_head(self, head: Head) {
 
   io.save("{@folder}/head", frame.wrap(bytes.encode(head)))
 }
+
+fn Store.log_path(self) -> Path { "{@folder}/log" }
 
 fn Store.baseline_path(self, version: Version) -> Path { "{@folder}/baseline-{version}" }
 
@@ -222,6 +226,17 @@ fn Store.try_save_baseline(self, snapshot: Snapshot) -> Bool {
 
 // Returns none if the file isn't there, since users may remove baselines to save space.
 fn Store.read_baseline(self, stamp: Stamp) -> Snapshot? {
+  claim if succeeds and result is some(snapshot) { snapshot.stamp == stamp }
+  claim every past: Past {
+    if succeeds
+        and result is some(snapshot)
+        and @has_read_baselines_of(past)
+        and stamp.version < past.snapshots.size
+        and past.snapshots[stamp.version].stamp == stamp {
+      snapshot == past.snapshots[stamp.version]
+    }
+  }
+
   saved = io.read(@baseline_path(stamp.version)) catch io.Error { reason: :missing, .. } {
     return none
   }
@@ -234,21 +249,66 @@ fn Store.read_baseline(self, stamp: Stamp) -> Snapshot? {
 }
 
 // The same history, in which every replay starts from the beginning.
-pub fn View.without_baselines(self) -> View { View { ..self, head: Head { latest: @head.latest } } }
+pub fn View.without_baselines(self) -> View {
+  claim result.head.baselines.is_empty() and result.head.latest == @head.latest
+  claim result.store.folder == @store.folder
 
-pub fn View.snapshot(self, as_of: AsOf) -> Snapshot { @advance(beginning(), as_of).snapshot }
+  View { ..self, head: Head { latest: @head.latest } }
+}
+
+pub fn View.snapshot(self, as_of: AsOf) -> Snapshot {
+  claim never uses files except [files.read]
+
+  // It gives the version that stood then, just as a replay from the beginning makes it, whichever
+  // baselines there are. So no two views of one history disagree (see `one_version_stood`).
+  claim every past: Past {
+    if succeeds and @has_read(past) {
+      past.stood(result.stamp.version, as_of) and result == past.snapshots[result.stamp.version]
+    }
+  }
+
+  // An undamaged store always answers, unless its log can't be read.
+  claim every past: Past {
+    if @has_read(past) and not past.is_before(as_of) { succeeds or fails io.Error }
+  }
+
+  @advance(beginning(), as_of).snapshot
+}
 
 pub fn beginning() -> Replay { Replay {} }
 
+fn Replay.mark(self) -> Mark { Mark { stamp: @snapshot.stamp, log_size: @log_size } }
+
 // Carries a replay forward to `as_of`, by way of a baseline if there's one in between.
 pub fn View.advance(self, take start: Replay, as_of: AsOf) -> Replay {
+  claim never uses files except [files.read]
+  claim every past: Past {
+    if succeeds and @has_read(past) and (old start).is_part_of(past) {
+      result.is_part_of(past)
+        and ((old start).is_after(as_of) or past.stood(result.snapshot.stamp.version, as_of))
+    }
+  }
+
+  claim every past: Past {
+    if @has_read(past) and (old start).is_part_of(past) and not past.is_before(as_of) {
+      succeeds or fails io.Error
+    }
+  }
+
   if as_of is :version(version) and version > @latest_version() {
     fail Problem.no_such_version(version)
   }
 
   var replay = @newest_baseline(start.snapshot.stamp.version, as_of) else start
-  var log = @log_from(Mark { stamp: replay.snapshot.stamp, log_size: replay.log_size })
+  var log = @log_from(replay.mark())
   while as_of != :version(replay.snapshot.stamp.version) and log.next() is some(publication) {
+    invariant log.end == @head.latest and log.file.name == @store.log_path().display()
+    invariant log.read == replay.mark()
+    invariant (old start).is_after(as_of) or not replay.is_after(as_of)
+    invariant every past: Past {
+      if @has_read(past) and (old start).is_part_of(past) { replay.is_part_of(past) }
+    }
+
     if not as_of.includes(publication.stamp) { break }
 
     // What's in the log was accepted once, so a refusal now means that it's damaged.
@@ -264,6 +324,19 @@ pub fn View.advance(self, take start: Replay, as_of: AsOf) -> Replay {
 }
 
 fn View.newest_baseline(self, later_than: Version, as_of: AsOf) -> Replay? {
+  // It's a listed baseline that's early enough, along with that version's own place in the log.
+  claim if result is some(replay) {
+    @head.baselines.has(replay.mark())
+      and replay.snapshot.stamp.version > later_than
+      and as_of.includes(replay.snapshot.stamp)
+  }
+
+  claim every past: Past {
+    if result is some(replay) and @head.describes(past) and @store.has_read_baselines_of(past) {
+      replay.is_part_of(past)
+    }
+  }
+
   for _, mark in reverse @head.baselines {
     if mark.stamp.version <= later_than { break }
     if not as_of.includes(mark.stamp) { continue }
@@ -300,7 +373,7 @@ pub fn View.latest_version(self) -> Version { @head.latest.stamp.version }
 pub fn View.whole_log(self) -> LogReader { @log_from(Mark {}) }
 
 fn View.log_from(self, start: Mark) -> LogReader {
-  LogReader { file: io.open("{@store.folder}/log"), read: start, end: @head.latest }
+  LogReader { file: io.open(@store.log_path()), read: start, end: @head.latest }
 }
 
 pub fn LogReader.next(edit self) -> Publication? {
@@ -310,6 +383,19 @@ pub fn LogReader.next(edit self) -> Publication? {
     publication.stamp.version == old @read.stamp.version + 1
       and publication.stamp.time > old @read.stamp.time
       and @read.stamp == publication.stamp
+  }
+
+  // In an undamaged log, it finds each publication in turn.
+  claim @end == old @end and @file.name == old @file.name
+  claim every past: Past {
+    v = old @read.stamp.version
+    if past.is_replay()
+        and past.has(old @read)
+        and past.has(@end)
+        and v < @end.stamp.version == past.latest()
+        and io.holds(@file.name, past.log) {
+      fails io.Error or (succeeds and result == past.publications[v] and past.has(@read))
+    }
   }
 
   // Nothing comes from past that mark, where the bytes weren't published.

@@ -1,0 +1,109 @@
+// What an undamaged store holds, for the claims in store.stet. None of this runs.
+part of store
+
+// A whole history. `snapshots[v]` is version v, `publications[v]` turns that into the next one, and
+// `ends[v]` is where version v ends in the log. Anything may come after the last.
+pub spec data Past {
+  snapshots: List<Snapshot>,
+  publications: List<Publication>,
+  ends: List<Size>,
+  log: List<u8>,
+}
+
+spec fn Past.latest(self) -> Int { @publications.size }
+
+// Each version is what replaying the log from the beginning gives.
+spec fn Past.is_replay(self) -> Bool {
+  @snapshots.size == @latest() + 1
+    and @ends.size == @latest() + 1
+    and @snapshots[0] == Snapshot {}
+    and @ends[0] == 0
+    and (every v in 0..=@latest() {
+      @snapshots[v].stamp.version == v and @ends[v] <= @ends[@latest()]
+    })
+    and every v in 0..@latest() {
+      @snapshots[v].leads_to(@publications[v], @snapshots[v + 1])
+        and is_logged(@log, @ends[v], @ends[v + 1], @publications[v])
+    }
+}
+
+spec fn is_logged(log: [u8], from: Int, to: Int, publication: Publication) -> Bool {
+  0 <= from
+    and from + frame.header_size <= to <= log.size
+    and frame.is_intact(log[from..to])
+    and bytes.spells(log[from + frame.header_size..to], publication)
+}
+
+spec fn Past.has(self, mark: Mark) -> Bool {
+  v = mark.stamp.version
+  v < @snapshots.size
+    and v < @ends.size
+    and mark.stamp == @snapshots[v].stamp
+    and mark.log_size == @ends[v]
+}
+
+// The head ends where the history does. It may list a baseline for any versions, or for none.
+spec fn Head.describes(self, past: Past) -> Bool {
+  past.is_replay()
+    and past.has(@latest)
+    and @latest.stamp.version == past.latest()
+    and every mark in @baselines { past.has(mark) }
+}
+
+spec fn Replay.is_part_of(self, past: Past) -> Bool {
+  past.has(Mark { stamp: @snapshot.stamp, log_size: @log_size })
+    and @snapshot == past.snapshots[@snapshot.stamp.version]
+}
+
+spec fn Replay.is_after(self, as_of: AsOf) -> Bool {
+  @snapshot.stamp.version > 0 and not as_of.includes(@snapshot.stamp)
+}
+
+// Whether the query asks for a version that hasn't been published.
+spec fn Past.is_before(self, as_of: AsOf) -> Bool { as_of is :version(v) and v > @latest() }
+
+// Whether version v is the one that a query asks for.
+spec fn Past.stood(self, v: Int, as_of: AsOf) -> Bool {
+  0 <= v < @snapshots.size and match as_of {
+    :latest => v == @snapshots.size - 1
+    :version(version) => v == version
+    :time(time) => (v == 0 or @snapshots[v].stamp.time <= time)
+      and (v == @snapshots.size - 1 or time < @snapshots[v + 1].stamp.time)
+  }
+}
+
+// A query has only one right answer.
+pub proof fn one_version_stood(past: Past, as_of: AsOf, v: Int, w: Int) {
+  require past.is_replay(), past.stood(v, as_of), past.stood(w, as_of)
+  claim v == w
+
+  if v < w { times_rise(past, v + 1, w) }
+  if w < v { times_rise(past, w + 1, v) }
+}
+
+proof fn times_rise(past: Past, v: Int, w: Int) {
+  require past.is_replay(), 0 <= v <= w <= past.latest()
+  decreases w
+  claim past.snapshots[v].stamp.time <= past.snapshots[w].stamp.time
+
+  if v < w { times_rise(past, v, w - 1) }
+}
+
+// A baseline's file may be missing, unreadable or damaged. But if its checksum is right, it holds
+// what was saved there.
+spec fn Store.has_read_baselines_of(self, past: Past) -> Bool {
+  every io.read(path, _) returned saved {
+    every snapshot in past.snapshots {
+      if path == @baseline_path(snapshot.stamp.version) and frame.is_intact(saved) {
+        bytes.spells(saved[frame.header_size..], snapshot)
+      }
+    }
+  }
+}
+
+// The view's head, and all that has been read from its files, agree with this history.
+spec fn View.has_read(self, past: Past) -> Bool {
+  @head.describes(past)
+    and io.holds(@store.log_path().display(), past.log)
+    and (@head.baselines.is_empty() or @store.has_read_baselines_of(past))
+}
