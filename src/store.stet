@@ -282,6 +282,7 @@ fn Replay.mark(self) -> Mark { Mark { stamp: @snapshot.stamp, log_size: @log_siz
 // Carries a replay forward to `as_of`, by way of a baseline if there's one in between.
 pub fn View.advance(self, take start: Replay, as_of: AsOf) -> Replay {
   claim never uses files except [files.read]
+  claim if @head.baselines.is_empty() { Store.read_baseline never called }
   claim every past: Past {
     if succeeds and @has_read(past) and (old start).is_part_of(past) {
       result.is_part_of(past)
@@ -354,11 +355,34 @@ fn View.newest_baseline(self, later_than: Version, as_of: AsOf) -> Replay? {
 // Replays the whole log, and checks that each baseline is what that gives. Returns how many
 // baselines it checked.
 pub fn View.verify(self) -> Int {
+  claim never uses files except [files.read]
+
+  // If it passes, the head and the baselines agree with the log, whatever they held.
+  claim if succeeds {
+    every mark in @head.baselines { Store.read_baseline(stamp: mark.stamp) returned _ }
+  }
+
+  claim every past: Past {
+    if succeeds and @has_read_log_of(past) { @head.describes(past) and has_found_only(past) }
+  }
+
   log_only = @without_baselines()
   var replay = beginning(), checked = 0
-  for mark in @head.baselines {
+  for done, mark in @head.baselines {
+    invariant every earlier in @head.baselines[..done] {
+      Store.read_baseline(stamp: earlier.stamp) returned _
+    }
+
+    invariant every past: Past {
+      if @has_read_log_of(past) {
+        replay.is_part_of(past)
+          and has_found_only(past)
+          and every earlier in @head.baselines[..done] { past.has(earlier) }
+      }
+    }
+
     replay = log_only.advance(replay, :version(mark.stamp.version))
-    if replay.log_size != mark.log_size { fail Problem.damaged_head }
+    if replay.mark() != mark { fail Problem.damaged_head }
     baseline = @store.read_baseline(mark.stamp) else continue
     if baseline != replay.snapshot { fail Problem.damaged_baseline(mark.stamp.version) }
     checked += 1

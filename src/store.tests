@@ -280,6 +280,16 @@ test "verify finds a head that puts a baseline at the wrong place in the log" {
   expect store.verify() fails Problem.damaged_head
 }
 
+test "verify finds a head that gives a baseline the wrong time, even if its file is gone" {
+  store = new_store(1)
+  _ = store.publish([append])
+  var head = copy store.view().head
+  head.baselines[0].stamp.time -= 1us
+  store.save_head(head)
+  io.remove(each("fw/baseline-1", "fw/other"))
+  expect store.verify() fails Problem.damaged_head
+}
+
 test "a baseline with the right version but another time isn't believed" {
   store = new_store(1)
   _ = store.publish([append])

@@ -42,12 +42,13 @@ spec fn Past.has(self, mark: Mark) -> Bool {
     and mark.log_size == @ends[v]
 }
 
-// The head ends where the history does. It may list a baseline for any versions, or for none.
+spec fn Past.ends_at(self, mark: Mark) -> Bool {
+  @is_replay() and @has(mark) and mark.stamp.version == @latest()
+}
+
+// A head may list a baseline for any versions, or for none.
 spec fn Head.describes(self, past: Past) -> Bool {
-  past.is_replay()
-    and past.has(@latest)
-    and @latest.stamp.version == past.latest()
-    and every mark in @baselines { past.has(mark) }
+  past.ends_at(@latest) and every mark in @baselines { past.has(mark) }
 }
 
 spec fn Replay.is_part_of(self, past: Past) -> Bool {
@@ -101,9 +102,20 @@ spec fn Store.has_read_baselines_of(self, past: Past) -> Bool {
   }
 }
 
+// Every baseline that has been read is a version of this history.
+spec fn has_found_only(past: Past) -> Bool {
+  every Store.read_baseline(_, _) returned found {
+    if found is some(snapshot) { past.snapshots.has(snapshot) }
+  }
+}
+
+spec fn View.has_read_log_of(self, past: Past) -> Bool {
+  past.ends_at(@head.latest) and io.holds(@store.log_path().display(), past.log)
+}
+
 // The view's head, and all that has been read from its files, agree with this history.
 spec fn View.has_read(self, past: Past) -> Bool {
-  @head.describes(past)
-    and io.holds(@store.log_path().display(), past.log)
+  @has_read_log_of(past)
+    and @head.describes(past)
     and (@head.baselines.is_empty() or @store.has_read_baselines_of(past))
 }
