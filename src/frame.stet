@@ -1,5 +1,6 @@
 // Every stored record is in a frame: its size in 8 bytes, a CRC-32C of that size and the record in
 // 4, and then the record. Numbers are little-endian.
+import bytes { Bytes }
 import crc
 
 pub const header_size = 12
@@ -10,6 +11,11 @@ pub spec fn is_intact(framed: [u8]) -> Bool {
     and little_endian(framed[..8]) == framed.size - header_size
     and little_endian(framed[8..header_size])
       == crc.crc32c_of(crc.crc32c_of(0, framed[..8]), framed[header_size..])
+}
+
+// Whether they're an undamaged frame of this value.
+pub spec fn holds<T: Bytes<bytes.Anywhere>>(framed: [u8], value: T) -> Bool {
+  is_intact(framed) and bytes.spells(framed[header_size..], value)
 }
 
 pub fn wrap(record: [u8]) -> List<u8> {

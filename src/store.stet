@@ -61,7 +61,7 @@ pub fn Store.create(self) {
   io.make_folders(@folder)
   _lock = io.lock("{@folder}/")
 
-  is_used = if io.exists("{@folder}/head") { @read_view().head != Head {} } else { @has_remains() }
+  is_used = if io.exists(@head_path()) { @read_view().head != Head {} } else { @has_remains() }
   if is_used { fail Problem.not_empty }
   _ = io.open_to_write(@log_path())
   @save_head(Head {})
@@ -91,11 +91,44 @@ pub fn Store.publish(self, changes: [Change]) -> Receipt {
 
   // Nothing is written for a change set that's refused.
   claim before Store.remove_leftovers(_, head) {
-    Snapshot.after returned _ and any Store.read_view(_) returned view { view.head == head }
+    (any Store.read_view(_) returned view { view.head == head })
+      and any Snapshot.after(_, accepted) returned _ {
+        accepted.changes == changes and Stamp.next returned accepted.stamp
+      }
   }
 
   claim before Store.append(_, _, written) { Snapshot.after(_, written) returned _ }
-  claim before Store.try_save_baseline(_, saved) { Snapshot.after returned saved }
+  claim before Store.try_save_baseline(_, saved) {
+    last Snapshot.after returned next and next == saved
+  }
+
+  // What it logs is this change set, after the latest version, and any baseline is what that gives.
+  // The new head adds just those. So the files hold a history again (see `publishing_extends`).
+  claim before Store.append(_, latest, written) {
+    written.changes == changes
+      and any Store.read_view(_) returned view {
+        latest == view.head.latest and every past: Past {
+          if view.has_read(past) {
+            last Snapshot.after returned next
+              and past.snapshots[past.latest()].leads_to(written, next)
+          }
+        }
+      }
+  }
+
+  claim before Store.save_head(_, head) {
+    any Store.read_view(_) returned view {
+      any Store.append(_, _, written) returned log_size {
+        head.extends(view.head, Mark { stamp: written.stamp, log_size })
+          and (head.baselines == view.head.baselines or Store.try_save_baseline returned true)
+      }
+    }
+  }
+
+  claim Store.append.calls.size <= 1
+  claim if succeeds {
+    any Store.save_head(_, head) returned _ { result.version == head.latest.stamp.version }
+  }
 
   // The head is replaced only once the log is synced, and there's no receipt until both are done.
   claim before Store.save_head(_, _) { Store.append returned _ }
@@ -150,7 +183,15 @@ fn Store.lock(self, is_shared: Bool) -> io.Lock {
 }
 
 fn Store.read_view(self) -> View {
-  saved = io.read("{@folder}/head") catch io.Error { reason: :missing, .. } {
+  claim if succeeds {
+    result.store.folder == @folder and any io.read(path, _) returned saved {
+      path == @head_path() and every head: Head {
+        if frame.holds(saved, head) { result.head == head }
+      }
+    }
+  }
+
+  saved = io.read(@head_path()) catch io.Error { reason: :missing, .. } {
     fail if @has_remains() { Problem.damaged_head } else { Problem.not_a_store }
   }
 
@@ -163,7 +204,13 @@ fn Store.append(self, latest: Mark, publication: Publication) -> Size {
   // It cuts off only what's past the last publication.
   claim before io.Appender.cut_to(_, size) { size == latest.log_size }
   claim before io.Appender.sync(_) { io.Appender.add returned _ }
-  claim if succeeds { io.Appender.sync returned _ }
+  claim if succeeds {
+    any io.Appender.sync(log) returned _ {
+      log.file.name == @log_path().display()
+        and frame.holds(log.added, publication)
+        and result == log.size == latest.log_size + log.added.size
+    }
+  }
 
   var log = io.open_appender(@log_path())
   if log.size < latest.log_size { fail Problem.damaged_log(latest.stamp.version) }
@@ -175,10 +222,12 @@ fn Store.append(self, latest: Mark, publication: Publication) -> Size {
 
 fn Store.save_head(self, head: Head) {
   claim if succeeds { io.save(durable: true) returned _ }
+  claim before io.save(path, saved, _) { path == @head_path() and frame.holds(saved, head) }
 
-  io.save("{@folder}/head", frame.wrap(bytes.encode(head)))
+  io.save(@head_path(), frame.wrap(bytes.encode(head)))
 }
 
+fn Store.head_path(self) -> Path { "{@folder}/head" }
 fn Store.log_path(self) -> Path { "{@folder}/log" }
 
 fn Store.baseline_path(self, version: Version) -> Path { "{@folder}/baseline-{version}" }
@@ -216,6 +265,11 @@ fn Store.remove_baseline(self, version: Version) {
 
 // The publication goes ahead without its baseline, and the next one tries again.
 fn Store.try_save_baseline(self, snapshot: Snapshot) -> Bool {
+  claim if result { io.save(durable: true) returned _ }
+  claim before io.save(path, saved, _) {
+    path == @baseline_path(snapshot.stamp.version) and frame.holds(saved, snapshot)
+  }
+
   io.save(@baseline_path(snapshot.stamp.version), frame.wrap(bytes.encode(snapshot))) catch e {
     warning.print("couldn't save a baseline: {e}")
     return false

@@ -18,6 +18,7 @@ spec fn Past.is_replay(self) -> Bool {
     and @ends.size == @latest() + 1
     and @snapshots[0] == Snapshot {}
     and @ends[0] == 0
+    and @ends[@latest()] <= @log.size
     and (every v in 0..=@latest() {
       @snapshots[v].stamp.version == v and @ends[v] <= @ends[@latest()]
     })
@@ -28,10 +29,7 @@ spec fn Past.is_replay(self) -> Bool {
 }
 
 spec fn is_logged(log: [u8], from: Int, to: Int, publication: Publication) -> Bool {
-  0 <= from
-    and from + frame.header_size <= to <= log.size
-    and frame.is_intact(log[from..to])
-    and bytes.spells(log[from + frame.header_size..to], publication)
+  0 <= from <= to <= log.size and frame.holds(log[from..to], publication)
 }
 
 spec fn Past.has(self, mark: Mark) -> Bool {
@@ -96,7 +94,7 @@ spec fn Store.has_read_baselines_of(self, past: Past) -> Bool {
   every io.read(path, _) returned saved {
     every snapshot in past.snapshots {
       if path == @baseline_path(snapshot.stamp.version) and frame.is_intact(saved) {
-        bytes.spells(saved[frame.header_size..], snapshot)
+        frame.holds(saved, snapshot)
       }
     }
   }
@@ -118,4 +116,36 @@ spec fn View.has_read(self, past: Past) -> Bool {
   @has_read_log_of(past)
     and @head.describes(past)
     and (@head.baselines.is_empty() or @store.has_read_baselines_of(past))
+}
+
+// Whether this head is the earlier one with one more version, which may have a baseline.
+spec fn Head.extends(self, earlier: Head, mark: Mark) -> Bool {
+  @latest == mark and (@baselines == earlier.baselines or @baselines == earlier.baselines + [mark])
+}
+
+// A new store holds a history, whatever is in its log.
+pub proof fn history_begins(log: List<u8>) {
+  claim Head {}.describes(Past { snapshots: [Snapshot {}], publications: [], ends: [0], log })
+}
+
+// So does a store after what `Store.publish` writes, and all of its earlier versions are as they
+// were.
+pub proof fn publishing_extends(
+  past: Past,
+  before: Head,
+  after: Head,
+  publication: Publication,
+  framed: List<u8>,
+  next: Snapshot,
+) {
+  require before.describes(past), past.snapshots[past.latest()].leads_to(publication, next)
+  require frame.holds(framed, publication),
+    after.latest.log_size == before.latest.log_size + framed.size
+  require after.extends(before, Mark { stamp: publication.stamp, log_size: after.latest.log_size })
+  claim after.describes(Past {
+    snapshots: past.snapshots + [next],
+    publications: past.publications + [publication],
+    ends: past.ends + [after.latest.log_size],
+    log: past.log[..before.latest.log_size] + framed,
+  })
 }
