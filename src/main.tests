@@ -130,6 +130,22 @@ test "changes that aren't published leave no trace" with scenarios {
   })
 }
 
+test "a publication has just the changes since the last discard or publish" with scenarios {
+  with_store(() => {
+    _ = ok("delete r1; delete r2; discard; insert allow; list; publish; delete r3; publish")
+    expect ok("list")
+      == lines(["v3: 3 rules", "1 r1 {ssh}", "2 r2 {web}", "3 r4 allow from any to any port any"])
+    expect ok("versions").lines()[1..] == ["v2 {time_of(2)} 1 change", "v3 {time_of(3)} 1 change"]
+  })
+}
+
+test "a comment on the command line ends with its line" with scenarios {
+  with_store(() => {
+    expect run_command("fw 'delete r1 # old\npublish'")
+      == CommandResult { stdout: "published v2\n" }
+  })
+}
+
 test "a change set is refused entirely if someone has since deleted one of its rules"
     with scenarios {
   with_store(() => {

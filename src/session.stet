@@ -32,6 +32,16 @@ fn Session.run(edit self, statement: Statement) {
   claim if statement is not :publish { Store.publish never called }
   claim never uses files except [files.read, io.lock, Store.publish]
 
+  // The change set is just the changes since the last `publish` or `discard`, in order.
+  claim before Store.publish(_, changes) { changes == old @pending }
+  claim if succeeds {
+    match statement {
+      :change(change) => @pending == old @pending + [change]
+      :publish | :discard => @pending.is_empty()
+      :query(_) => @pending == old @pending
+    }
+  }
+
   match statement {
     :change(change) => @pending.push(change)
     :publish => @publish()
