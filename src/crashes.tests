@@ -44,6 +44,17 @@ test "whatever fails, a change set is published whole or not at all" with scenar
   })
 }
 
+test "whatever fails, the exit code says whether the change set may have been published"
+    with scenarios {
+  with_store(() => {
+    code = simulate(() => run_command("fw {with_baseline} 'delete r1; publish'").exit_code)
+
+    // Only 4 tells the user to look first. After 3, they may send the change set again.
+    if code == 0 { expect ok("list").starts_with("v2:") }
+    if code is 1..=3 { expect ok("list").starts_with("v1:") }
+  })
+}
+
 test "whatever fails, every acknowledged publication survives" with scenarios {
   with_store(() => {
     outputs = simulate(() => [11, 12].map(port => {
@@ -147,5 +158,23 @@ test "a query for a past time gives the same answer during a publication as afte
 
     if operation == last_operation { expect asked is none }  // So no operation was left out.
     if asked is some((query, answer)) { expect ok(query) == answer }
+  })
+}
+
+test "a slow init doesn't erase what someone else publishes meanwhile" with scenarios {
+  scenarios.run(main.main, autostart: false, () => {
+    operation = each(1..=last_operation)
+    (_, receipt) = sim.pause_at_file_operation(
+      operation,
+      5s,
+      () => run_command("fw init"),
+      _ => {
+        expect run_command("fw init").exit_code == 0
+        ok("insert block; publish")
+      },
+    )
+
+    if operation == last_operation { expect receipt is none }  // So no operation was left out.
+    if receipt is not none { expect ok("list").starts_with("v1: 1 rule") }
   })
 }

@@ -109,7 +109,7 @@ test "a time finds the version that stood then" with scenarios {
 
 test "a clock that goes back doesn't rewrite the past" with scenarios {
   with_store(() => {
-    move_clock(-1h)
+    move_clock(each(-1h, -2s))
     outcome = run_command("fw 'delete r1; publish'")
     expect outcome.stdout == "published v2\n" and outcome.stderr.contains("the clock is behind")
     expect ok("list at {time_of(1)}") == first_version()
@@ -180,6 +180,16 @@ test "a damaged baseline is skipped with a warning, and a damaged log is an erro
   })
 }
 
+test "a damaged head stops every statement, and is left as it is" with scenarios {
+  with_store(() => {
+    write_file("fw/head", "junk")
+    statements = each("list", "verify", "init", "insert block; publish")
+    expect run_command("fw '{statements}'")
+      == failure(3, "the store's head file is damaged or missing")
+    expect read_file("fw/head") == "junk"
+  })
+}
+
 test "a leftover that can't be removed gets a warning, and goes with a later publication"
     with scenarios {
   with_store(() => {
@@ -198,6 +208,7 @@ test "a leftover that can't be removed gets a warning, and goes with a later pub
 test "a store has to be made, and only once" with scenarios {
   with_store(() => {
     expect run_command("other list") == failure(3, "there is no store here: `init` makes one")
+    expect run_command("other", input: "") == run_command("other list")
     expect run_command("fw init") == failure(1, "this folder has a history already")
   })
 }

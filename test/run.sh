@@ -32,5 +32,9 @@ END
 
 expect_exit 1 "$PROGRAM" fw 'edit r2 block; publish'
 expect_exit 2 "$PROGRAM" fw list at noon
+
+# An answer that couldn't be written isn't taken for an empty one.
+if [ -w /dev/full ]; then expect_exit 3 sh -c '"$PROGRAM" fw list > /dev/full'; fi
+
 expect_exit 0 "$PROGRAM" --help
 grep -q usage out
