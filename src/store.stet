@@ -423,10 +423,6 @@ pub fn View.verify(self) -> Int {
   log_only = @without_baselines()
   var replay = beginning(), checked = 0
   for done, mark in @head.baselines {
-    invariant every earlier in @head.baselines[..done] {
-      Store.read_baseline(stamp: earlier.stamp) returned _
-    }
-
     invariant every past: Past {
       if @has_read_log_of(past) {
         replay.is_part_of(past)

@@ -76,8 +76,8 @@ pub proof fn one_version_stood(past: Past, as_of: AsOf, v: Int, w: Int) {
   require past.is_replay(), past.stood(v, as_of), past.stood(w, as_of)
   claim v == w
 
-  if v < w { times_rise(past, v + 1, w) }
-  if w < v { times_rise(past, w + 1, v) }
+  // The earlier one's successor would be both after the time that's asked about and not after it.
+  if v < w { times_rise(past, v + 1, w) } else if w < v { times_rise(past, w + 1, v) }
 }
 
 proof fn times_rise(past: Past, v: Int, w: Int) {
