@@ -47,6 +47,9 @@ table Exit    | code: u8 {
   closed_pipe | 141
 }
 
+// Only `init` and `publish` write.
+claim never uses files except [files.read, io.lock, Store.create, Store.publish]
+
 // `line_number` follows standard input, for an error's message.
 fn run(options: Options, edit line_number: Int?) {
   store = Store { folder: options.store.path(), baseline_interval: options.baseline_every }
