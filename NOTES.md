@@ -4,7 +4,11 @@
 - **What time does a version get when the clock has gone back?** It gets the time just after the
   version before it, with a warning, so that the past isn't rewritten. The price is that one
   publication under a clock that's far ahead pushes every later time beyond it. Queries by version
-  aren't affected.
+  aren't affected. And a version that's published after the clock went back changes the answer for
+  the times between its own and the clock's old reading, which a query may already have asked about.
+- **How soon does an unpublished change set have to leave the disk?** No query ever shows it. But if
+  its run was killed or failed while it wrote, its bytes stay until the next accepted publication,
+  since queries never write.
 - **May two people change the same rule at once?** The spec refuses a change set only for a deleted
   rule, so they may. Both edits apply, and the later one wins on the parts that both set.
 
@@ -31,9 +35,7 @@
   swap, it may name either. `trace` shows a move when a change set moved that very rule.
 - `trace` shows each publication's net effect, and not the steps within it.
 - A baseline that can't be saved gets a warning, and the publication goes ahead.
-- What a killed or failed publication wrote is erased by the next one that's accepted. Until then
-  it's on the disk, where no query shows it, since queries never write.
-- So a publication removes any `baseline-N` that the head doesn't list, such as a copy from another
+- A publication removes any `baseline-N` that the head doesn't list, such as a copy from another
   store. If a leftover can't be removed, it warns and goes ahead, and the next one tries again.
 - Damage in the log fails only the statements that read that part, so run `verify` to find all of
   it.

@@ -69,30 +69,63 @@ of version N. All have checksums. To back up a store that's in use, copy `head` 
 
 A baseline is saved after every 1,000 changes, or a tenth of the number of rules if that's more.
 `--baseline-every N` sets that for one run, and `--from-beginning` makes its queries ignore them.
-You may remove any baseline, and a damaged one is skipped with a warning.
+You may remove any baseline, and a damaged one is skipped with a warning. Each publication first
+erases whatever an interrupted one left in the folder.
 
 With 5,000 rules and 100,000 changes, `list` took 10 ms and a publication 4 ms. With 100,000 rules
 they took up to 0.7 s, and `verify` took 9 s.
 
 ## What's proved
+These are about the calls that finish. It isn't proved that the program never panics or hangs.
+
+**Queries**
+- The rules that are loaded for a version or a time are those of the one version that stood then,
+  just as a replay from the beginning makes them. That holds whichever baselines are listed, missing
+  or fail their checksums, and covers choosing one and finding its place in the log. A published
+  version always loads, unless the log can't be read.
+- That proof supposes that the head and the log are undamaged, and that a baseline with a right
+  checksum holds what was saved there. It stops at the loaded rules. What `list`, `match`, `compare`
+  and `trace` then print is only tested, and so is which versions `trace` loads.
+- Given an undamaged log, `verify` passes only if every baseline that the head lists has its true
+  time and place in the log, and is either gone or equal to a replay from the beginning.
+- A rule matches just the packets whose addresses begin with its prefixes and whose port is in its
+  range, and `match` picks the first rule that does. A rule passes a filter just when it has the
+  filter's action, if there is one, and some packet fits both. That's for every network that can be
+  typed. That a word is read as the network or ports that it spells is only tested.
+
+**Changes**
+- `publish` is given just the changes since the last `publish` or `discard`, in order.
 - A change set makes all of its changes, in order, or is refused. One that refers to a deleted rule
   is always refused, and nothing is written for a refused one.
 - Each change leaves the other rules' contents and order alone. No two rules get the same id, and a
   deleted rule's id never comes back.
-- A baseline's encoding reads back as exactly the state that replay had reached, and a publication's
-  as exactly what was published. So replay goes on from a baseline just as it would have. Choosing
-  the baseline and finding its place in the log are only tested.
 - Versions and their times only rise, so a new version never counts as of an older one's number or
   time.
+
+**Writing**
+- A publication logs its change set right after the latest version, and any baseline that it saves
+  is the version that results. Its head adds only those. A lemma shows that such writes leave an
+  undamaged history, with the earlier versions unchanged. No one claim joins these steps over
+  several runs, and that the disk keeps what's written, through a crash too, is only tested.
 - A publication is acknowledged only after the log has been synced and then the head has been saved.
-  Only `init` and `publish` write. That what they write survives a crash is only tested.
-- `match` picks the first rule that matches. Whether one rule matches a packet is only tested.
+  Only `init` and `publish` write.
+- Clearing leftovers never picks a baseline that the head lists. That it finds them all is only
+  tested.
+- A query takes the lock before it reads the head, and a publication takes it exclusively before it
+  reads the head or the clock. That it's held for long enough is only tested.
 
 ## What's only tested
 - Recovery from a kill, a power cut or a failing disk at each file operation, including a
-  baseline's, in simulation, and from real kills of the built program.
-- Users who act at the same time, and damaged files.
-- That stored versions and traces agree with a plain model, from baselines and from the beginning.
-- The query language, filters, comparisons and all that's printed.
+  baseline's, in simulation, and from real kills of the built program. That includes the exit code,
+  and that the next publication erases what an unpublished one wrote.
+- Users who act at the same time, and that a query for a past time gives the same answer during a
+  publication as after it.
+- That damaged files are noticed, both at random and with right checksums and wrong contents.
+- That traces, and what `match` and `list where` print, agree with plain models.
+- The query language, comparisons and all else that's printed.
 
-Checksums, and the sequence of versions in the log, are checked whenever they're read.
+## What's checked as it runs
+Checksums, a baseline's version and time, and the sequence of versions in the log are checked
+whenever they're read. The last two checks are proved to be made, and the first is only tested. A
+baseline that was rewritten with a right checksum and other rules is found only by `verify`, and a
+log that was rewritten that way may never be.
