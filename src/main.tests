@@ -1,5 +1,5 @@
 import server/scenarios { CommandResult, move_clock, run_command, start_command, wait }
-import server/scenarios { main_host, read_file, remove_file, write_file }
+import server/scenarios { main_host, read_file, read_file_bytes, remove_file, write_file }
 import ./commands { failure, lines, ok }
 
 const ssh = "allow from 10.0.0.0/8 to any port 22"
@@ -187,6 +187,21 @@ test "a damaged head stops every statement, and is left as it is" with scenarios
     expect run_command("fw '{statements}'")
       == failure(3, "the store's head file is damaged or missing")
     expect read_file("fw/head") == "junk"
+  })
+}
+
+test "a head from an old backup is reported, and what was published since isn't erased"
+    with scenarios {
+  with_store(() => {
+    old_head = read_file_bytes("fw/head") else panic("no head")
+    _ = ok("delete r1; publish; delete r2; publish; delete r3; publish")
+    log = read_file_bytes("fw/log")
+    write_file("fw/head", old_head)
+
+    statements = each("list", "verify", "init", "insert block; publish")
+    outcome = run_command("fw '{statements}'")
+    expect outcome.exit_code == 3 and outcome.stdout == ""
+    expect read_file_bytes("fw/log") == log
   })
 }
 
