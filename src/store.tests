@@ -193,6 +193,35 @@ test "damage to any file gives the right answer or a failure" (file: u8, positio
   }
 }
 
+// Losing just the last publication from the head is the same as a crash before the head was saved.
+test "an older copy of a file is reported, unless a crash could have left it so" (
+  sizes: List<model.Small>,
+  interval: model.Small,
+  is_head: Bool,
+  age: u8,
+) {
+  store = new_store(interval)
+  path: Path = if is_head { "fw/head" } else { "fw/log" }
+  var copies: List<List<u8>> = [io.read(path)]
+  for size in sizes {
+    _ = store.publish(List.filled(size, append))
+    copies.push(io.read(path))
+  }
+
+  missing = Int(age) % copies.size
+  io.save(path, copies[sizes.size - missing])
+  files = copy Fs.files
+  if missing == 0 or (is_head and missing == 1) {
+    expect store.verify() succeeds
+    expect store.publish([append]).version == sizes.size - missing + 1
+  } else {
+    expect store.verify() fails Problem(_)
+    expect store.publish([append]) fails Problem(_)
+    expect store.create() fails Problem(_)
+    expect Fs.files == files
+  }
+}
+
 test "a replay that goes on from an earlier version ends up the same" {
   store = new_store(3)
   for _ in 0..7 { _ = store.publish([append]) }
