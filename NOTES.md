@@ -39,6 +39,8 @@
   store. If a leftover can't be removed, it warns and goes ahead, and the next one tries again.
 - Damage in the log fails only the statements that read that part, so run `verify` to find all of
   it.
+- A head that lacks two or more of the log's publications stops every statement with exit code 3,
+  and nothing is changed. The message says where to cut the log, to give those publications up.
 - A publication that was never acknowledged may still have been made, whole. If its run was killed
   just as it replaced the head, queries show it, but a power cut soon after may still undo it.
 - `init` on a store with no publications succeeds and changes nothing. It refuses a folder that has

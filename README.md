@@ -65,7 +65,8 @@ so a mistyped line can't lead to a partial change set.
 
 ## The files
 `log` has every publication, `head` says how much of it is published, and `baseline-N` is a full copy
-of version N. All have checksums. To back up a store that's in use, copy `head` first.
+of version N. All have checksums. To back up a store that's in use, hold its lock, as in
+`flock -s fw cp -a fw backup`, and restore all of its files together.
 
 A baseline is saved after every 1,000 changes, or a tenth of the number of rules if that's more.
 `--baseline-every N` sets that for one run, and `--from-beginning` makes its queries ignore them.

@@ -3,6 +3,7 @@ import sim
 import tasks
 import server/scenarios { check_all_or_nothing, check_concurrent, power_loss, run_command }
 import server/scenarios { count_files_containing, day, main_host, move_clock, start_command, wait }
+import server/scenarios { read_file_bytes }
 import ./commands { ok }
 import ./main
 
@@ -95,6 +96,30 @@ test "whatever fails, the next publication erases what an unpublished one wrote"
     expect (count_files_containing(marked_bytes) > 0) == was_published
     baselines = if ok("verify").ends_with(" 2 baselines\n") { [1, 2] } else { [1] }
     expect file_names() == baselines.map(n => "fw/baseline-{n}") + ["fw/head", "fw/log"]
+  })
+}
+
+test "a power cut after a kill doesn't leave a head that looks outdated" with scenarios {
+  set_time_limit(120s)
+  with_store(() => {
+    head = read_file_bytes("fw/head")
+    (_, killed) = sim.pause_at_file_operation(
+      each(1..=last_operation),
+      5s,
+      () => run_command("fw 'delete r1; publish'"),
+      caller => sim.kill(caller),
+    )
+
+    // Only a kill that comes after the head was replaced can leave one that isn't on the disk.
+    if killed is none or read_file_bytes("fw/head") == head { return }
+    _ = sim.pause_at_file_operation(
+      each(1..=last_operation),
+      5s,
+      () => run_command("fw 'delete r2; publish'"),
+      _ => power_loss(),
+    )
+
+    expect ok("verify").starts_with("verified")
   })
 }
 

@@ -194,14 +194,19 @@ test "a head from an old backup is reported, and what was published since isn't 
     with scenarios {
   with_store(() => {
     old_head = read_file_bytes("fw/head") else panic("no head")
+    old_log = read_file_bytes("fw/log") else panic("no log")
     _ = ok("delete r1; publish; delete r2; publish; delete r3; publish")
     log = read_file_bytes("fw/log")
     write_file("fw/head", old_head)
 
     statements = each("list", "verify", "init", "insert block; publish")
-    outcome = run_command("fw '{statements}'")
-    expect outcome.exit_code == 3 and outcome.stdout == ""
+    advice = "put back a newer one, or give up all that came after v1 by cutting the log"
+    expect run_command("fw '{statements}'")
+      == failure(3, "the head is older than the log: {advice} to {old_log.size} bytes")
     expect read_file_bytes("fw/log") == log
+
+    write_file("fw/log", old_log)
+    expect ok("list") == first_version()
   })
 }
 

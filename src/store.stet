@@ -5,10 +5,11 @@
 //   baseline-N  all the rules at version N
 //
 // A publication is appended to the log and synced, and then takes effect at one instant, when the
-// head is replaced. So bytes past the head's end were never acknowledged and are cut off, and any
-// fault before it is damage. Published bytes never change, so a reader needs only one look at the
-// head to see a fixed history. A baseline only saves time, and counts only once the head lists it.
-// The next publication removes any other, along with the half-saved files that a crash leaves.
+// head is replaced. So a publication past the head's end was never acknowledged and is cut off. Any
+// fault before that end is damage, and so is a second publication after it, which no crash leaves.
+// Published bytes never change, so a reader needs only one look at the head to see a fixed history.
+// A baseline only saves time, and counts only once the head lists it. The next publication removes
+// any other, along with the half-saved files that a crash leaves.
 part store_spec
 
 import bytes { Bytes }
@@ -36,6 +37,7 @@ pub type Problem =
   | not_empty
   | no_such_version(Version)
   | damaged_head
+  | outdated_head(latest: Version, log_size: Size)
   | damaged_log(Version)
   | damaged_baseline(Version)
   | unconfirmed(Version, io.Error)
@@ -191,12 +193,43 @@ fn Store.read_view(self) -> View {
     }
   }
 
+  claim if succeeds {
+    Store.check_log_ends_near(latest: result.head.latest) returned _
+  }
+
   saved = io.read(@head_path()) catch io.Error { reason: :missing, .. } {
     fail if @has_remains() { Problem.damaged_head } else { Problem.not_a_store }
   }
 
   record = frame.unwrap(saved) else fail Problem.damaged_head
-  View { store: self, head: bytes.try_decode<Head>(record) else fail Problem.damaged_head }
+  head = bytes.try_decode<Head>(record) else fail Problem.damaged_head
+  @check_log_ends_near(head.latest)
+  View { store: self, head }
+}
+
+// A head from an older backup would hide acknowledged publications, and then have them cut off.
+// The caller has the lock, so the log isn't growing.
+fn Store.check_log_ends_near(self, latest: Mark) {
+  claim never uses files except [files.read]
+
+  // If the log can be opened, it passes only a head that lacks at most one of its publications.
+  claim every past: Past {
+    if succeeds
+        and past.is_replay()
+        and past.has(latest)
+        and io.holds(@log_path().display(), past.log)
+        and not io.open failed {
+      past.latest() <= latest.stamp.version + 1
+    }
+  }
+
+  // A missing log is reported by whatever needs it.
+  log = io.open(@log_path()) catch io.Error { reason: :missing, .. } { return }
+  size = log.size()
+  (_, unpublished) = read_after(log, latest, size) else return
+  if read_after(log, unpublished, size) is not none {
+    fail Problem.outdated_head(latest.stamp.version, latest.log_size)
+  }
 }
 
 // Returns the log's new size, once the publication is on the disk.
@@ -211,6 +244,10 @@ fn Store.append(self, latest: Mark, publication: Publication) -> Size {
         and result == log.size == latest.log_size + log.added.size
     }
   }
+
+  // The last publication may have been killed before its head was durable. A power cut could then
+  // leave the log two publications ahead of the head.
+  io.sync(@folder)
 
   var log = io.open_appender(@log_path())
   if log.size < latest.log_size { fail Problem.damaged_log(latest.stamp.version) }
@@ -477,16 +514,47 @@ pub fn LogReader.next(edit self) -> Publication? {
 
   if @read == @end { return none }
   damaged = Problem.damaged_log(@read.stamp.version + 1)
-  header = @file.read_exact(@read.log_size, frame.header_size) else fail damaged
-  remaining = Size.of(@end.log_size - @read.log_size) else fail damaged
-  size = frame.size(header, remaining) else fail damaged
-  framed = @file.read_exact(@read.log_size, size) else fail damaged
-  record = frame.unwrap(framed) else fail damaged
-  publication = bytes.try_decode<Publication>(record) else fail damaged
-  if not publication.stamp.follows(@read.stamp) { fail damaged }
-
-  @read = Mark { stamp: publication.stamp, log_size: @read.log_size + size }
+  (publication, mark) = read_after(@file, @read, @end.log_size) else fail damaged
+  @read = mark
   publication
+}
+
+// The next version's publication and mark, if it's whole in the log's first `log_size` bytes.
+fn read_after(log: io.File, previous: Mark, log_size: Size) -> (Publication, Mark)? {
+  claim if succeeds and result is some((publication, mark)) {
+    publication.stamp.follows(previous.stamp)
+      and mark.stamp == publication.stamp
+      and mark.log_size <= log_size
+  }
+
+  claim every past: Past {
+    v = previous.stamp.version
+    if succeeds
+        and past.is_replay()
+        and past.has(previous)
+        and v < past.latest()
+        and past.ends[past.latest()] <= log_size
+        and io.holds(log.name, past.log) {
+      result is some((publication, mark)) and publication == past.publications[v] and past.has(mark)
+    }
+  }
+
+  header = try log.read_exact(previous.log_size, frame.header_size)
+  size = try frame.size(header, try Size.of(log_size - previous.log_size))
+  framed = try log.read_exact(previous.log_size, size)
+  prove every past: Past {
+    v = previous.stamp.version
+    if past.is_replay()
+        and past.has(previous)
+        and v < past.latest()
+        and io.holds(log.name, past.log) {
+      frame.holds(framed, past.publications[v])
+    }
+  }
+
+  publication = try bytes.try_decode<Publication>(try frame.unwrap(framed))
+  if not publication.stamp.follows(previous.stamp) { return none }
+  (publication, Mark { stamp: publication.stamp, log_size: previous.log_size + size })
 }
 
 pub Problem is Shown {
@@ -496,6 +564,8 @@ pub Problem is Shown {
       :not_empty => "this folder has a history already"
       :no_such_version(version) => "v{version} hasn't been published"
       :damaged_head => "the store's head file is damaged or missing"
+      :outdated_head(latest, log_size) => "the head is older than the log: put back a newer one, "
+        + "or give up all that came after v{latest} by cutting the log to {log_size} bytes"
       :damaged_log(version) => "the log is damaged at v{version}"
       :damaged_baseline(version) => "baseline-{version} is damaged, and can safely be removed"
       :unconfirmed(version, e) => "v{version} may or may not have been published: {e}"
