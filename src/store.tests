@@ -298,6 +298,18 @@ test "a log that doesn't end as its head says is damaged" {
   expect store.ids(:latest) fails Problem.damaged_log(_)
 }
 
+test "another store's log doesn't answer for the version that the head names" {
+  store = new_store(1)
+  _ = store.publish([append])
+  other = Store { folder: "other" }
+  other.create()
+  other.forge_log([Publication { ..inserting(1, 10), changes: [] }])
+  io.save("fw/log", io.read("other/log"))
+
+  expect store.ids(:version(1)) == [1]
+  expect store.view().without_baselines().snapshot(:version(1)) fails Problem.damaged_log(1)
+}
+
 test "verify finds a head that puts a baseline at the wrong place in the log" {
   store = new_store(1)
   for _ in 0..3 { _ = store.publish([append]) }
