@@ -496,6 +496,11 @@ pub fn LogReader.next(edit self) -> Publication? {
       and @read.stamp == publication.stamp
   }
 
+  // What it gives as the head's version has the time and the place that the head says.
+  claim if succeeds and result is some(publication) {
+    publication.stamp.version < @end.stamp.version or @read == @end
+  }
+
   // In an undamaged log, it finds each publication in turn.
   claim @end == old @end and @file.name == old @file.name
   claim every past: Past {
