@@ -520,6 +520,7 @@ pub fn LogReader.next(edit self) -> Publication? {
   if @read == @end { return none }
   damaged = Problem.damaged_log(@read.stamp.version + 1)
   (publication, mark) = read_after(@file, @read, @end.log_size) else fail damaged
+  if mark.stamp.version >= @end.stamp.version and mark != @end { fail damaged }
   @read = mark
   publication
 }
