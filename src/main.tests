@@ -180,6 +180,17 @@ test "a damaged baseline is skipped with a warning, and a damaged log is an erro
   })
 }
 
+test "a baseline that can't be read is skipped with a warning" with scenarios {
+  with_store(() => {
+    _ = ok("delete r1; publish", "--baseline-every 1")
+    expected = ok("list")
+    main_host().edit_disk(disk => disk.denied.push("fw/baseline-2"))
+    outcome = run_command("fw list")
+    expect outcome.exit_code == 0 and outcome.stdout == expected
+    expect outcome.stderr.starts_with("rulehist: warning: skipping a baseline: ")
+  })
+}
+
 test "a damaged head stops every statement, and is left as it is" with scenarios {
   with_store(() => {
     write_file("fw/head", "junk")

@@ -91,6 +91,9 @@ pub fn Store.publish(self, changes: [Change]) -> Receipt {
   claim before Store.read_view(_) { Store.lock(is_shared: false) returned _ }
   claim before Clock.now() { Store.lock(is_shared: false) returned _ }
 
+  // The version's time comes from the clock.
+  claim before Stamp.next(_, time) { Clock.now() returned time }
+
   // Nothing is written for a change set that's refused.
   claim before Store.remove_leftovers(_, head) {
     (any Store.read_view(_) returned view { view.head == head })
