@@ -3,14 +3,31 @@
 ## Open questions
 - **What time does a version get when the clock has gone back?** It gets the time just after the
   version before it, with a warning, so that the past isn't rewritten. The price is that one
-  publication under a clock that's far ahead pushes every later time beyond it. Queries by version
-  aren't affected. And a version that's published after the clock went back changes the answer for
-  the times between its own and the clock's old reading, which a query may already have asked about.
+  publication under a clock that's far ahead pushes every later time beyond it, and a query by the
+  true time then leaves those versions out, with no warning. Queries by version aren't affected.
+  And a version that's published after the clock went back changes the answer for the times between
+  its own and the clock's old reading, which a query may already have asked about. The alternative
+  is to refuse publications while the clock is behind.
+- **Should a lost or outdated head be rebuilt from the log?** Nothing does that, so the store is
+  unusable until a current head is put back. A rebuild would have to guess whether the log's last
+  publication was acknowledged. For the same reason, a head that lacks only that one is taken for a
+  crash: it gets no warning, and the next publication erases the one that it lacks.
+- **Should the files say which store they belong to?** They don't. So a log that's restored from the
+  wrong store answers for versions before the latest with that store's rules, and if the latest has a
+  baseline, a publication cuts that log and adds to it. `verify` finds it. Marking the files would
+  change their format.
+- **Should a publication read the whole log first?** It reads only what follows the last baseline,
+  to stay quick. So it's acknowledged even if the log is damaged before that, and can then be read
+  only while a baseline past the damage is kept.
+- **May users keep files of their own in a store's folder?** They may, but one that's named like
+  `baseline-20270106` is taken for a leftover, and removed without a word. The alternative is to
+  remove only files that hold a baseline.
 - **How soon does an unpublished change set have to leave the disk?** No query ever shows it. But if
   its run was killed or failed while it wrote, its bytes stay until the next accepted publication,
   since queries never write.
 - **May two people change the same rule at once?** The spec refuses a change set only for a deleted
-  rule, so they may. Both edits apply, and the later one wins on the parts that both set.
+  rule, so they may. Both edits apply, and the later one wins on the parts that both set. So if one
+  person makes `block from 10.0.0.1` an `allow` while another widens it to `any`, it allows everyone.
 
 ## Rules that must always hold
 1. Once I'm told that my change set is published, it survives whole, whenever the program is killed.
@@ -32,13 +49,14 @@
 - A network with bits set after its prefix, such as 10.1.2.3/8, is refused. An IPv4 address in
   IPv6's mapped form counts as IPv4, so `::/0` doesn't cover it.
 - `compare` shows net differences, and calls as few rules moved as it can find. When two neighbors
-  swap, it may name either. `trace` shows a move when a change set moved that very rule.
+  swap, it may name either, and when three are reversed it may call the middle one moved from 2 to
+  2. `trace` shows a move when a change set moved that very rule.
 - `trace` shows each publication's net effect, and not the steps within it.
 - A baseline that can't be saved gets a warning, and the publication goes ahead.
 - A publication removes any `baseline-N` that the head doesn't list, such as a copy from another
   store. If a leftover can't be removed, it warns and goes ahead, and the next one tries again.
-- Damage in the log fails only the statements that read that part, so run `verify` to find all of
-  it.
+- Damage in the log fails only the statements that read that part. `verify` reads every part, and
+  reports the first damage that it meets.
 - A head that lacks two or more of the log's publications stops every statement with exit code 3,
   and nothing is changed. The message says where to cut the log, to give those publications up.
 - A publication that was never acknowledged may still have been made, whole. If its run was killed

@@ -70,8 +70,10 @@ of version N. All have checksums. To back up a store that's in use, hold its loc
 
 A baseline is saved after every 1,000 changes, or a tenth of the number of rules if that's more.
 `--baseline-every N` sets that for one run, and `--from-beginning` makes its queries ignore them.
-You may remove any baseline, and a damaged one is skipped with a warning. Each publication first
-erases whatever an interrupted one left in the folder.
+You may remove any baseline once `verify` has passed, and a damaged one is skipped with a warning.
+Each publication first erases whatever an interrupted one left in the folder, so give no file of
+your own there a name like `baseline-N`. To keep the rules private, set the folder's permissions,
+since a new baseline doesn't inherit the other files'.
 
 With 5,000 rules and 100,000 changes, `list` took 10 ms and a publication 4 ms. With 100,000 rules
 they took up to 0.7 s, and `verify` took 9 s.
@@ -83,7 +85,8 @@ These are about the calls that finish. It isn't proved that the program never pa
 - The rules that are loaded for a version or a time are those of the one version that stood then,
   just as a replay from the beginning makes them. That holds whichever baselines are listed, missing
   or fail their checksums, and covers choosing one and finding its place in the log. A published
-  version always loads, unless the log can't be read.
+  version always loads, unless a file can't be read. That a missing or unreadable baseline never
+  stops it is only tested.
 - That proof supposes that the head and the log are undamaged, and that a baseline with a right
   checksum holds what was saved there. It stops at the loaded rules. What `list`, `match`, `compare`
   and `trace` then print is only tested, and so is which versions `trace` loads.
@@ -100,8 +103,8 @@ These are about the calls that finish. It isn't proved that the program never pa
   is always refused, and nothing is written for a refused one.
 - Each change leaves the other rules' contents and order alone. No two rules get the same id, and a
   deleted rule's id never comes back.
-- Versions and their times only rise, so a new version never counts as of an older one's number or
-  time.
+- A version gets the clock's time, if that's after the last one's. Versions and their times only
+  rise, so a new version never counts as of an older one's number or time.
 
 **Writing**
 - A publication logs its change set right after the latest version, and any baseline that it saves
@@ -110,6 +113,8 @@ These are about the calls that finish. It isn't proved that the program never pa
   several runs, and that the disk keeps what's written, through a crash too, is only tested.
 - A publication is acknowledged only after the log has been synced and then the head has been saved.
   Only `init` and `publish` write.
+- If the head is an older copy that lacks two or more of an undamaged log's publications, nothing is
+  answered or published. That no crash leaves such a head is only tested.
 - Clearing leftovers never picks a baseline that the head lists. That it finds them all is only
   tested.
 - A query takes the lock before it reads the head, and a publication takes it exclusively before it
@@ -121,12 +126,14 @@ These are about the calls that finish. It isn't proved that the program never pa
   and that the next publication erases what an unpublished one wrote.
 - Users who act at the same time, and that a query for a past time gives the same answer during a
   publication as after it.
-- That damaged files are noticed, both at random and with right checksums and wrong contents.
+- That damaged files are noticed: changed at random, cut short, or with right checksums and a wrong
+  sequence of versions.
 - That traces, and what `match` and `list where` print, agree with plain models.
 - The query language, comparisons and all else that's printed.
 
 ## What's checked as it runs
-Checksums, a baseline's version and time, and the sequence of versions in the log are checked
-whenever they're read. The last two checks are proved to be made, and the first is only tested. A
-baseline that was rewritten with a right checksum and other rules is found only by `verify`, and a
-log that was rewritten that way may never be.
+Checksums, a baseline's version and time, and the sequence of versions in the log, up to the one that
+the head names, are checked whenever they're read. The last two checks are proved to be made, and the
+first is only tested. A baseline that was rewritten with a right checksum and other rules is found
+only by `verify`, and a log that was rewritten that way may never be. A log from another store may
+also go unnoticed until `verify`.
