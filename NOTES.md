@@ -13,8 +13,8 @@
   publication was acknowledged. For the same reason, a head that lacks only that one is taken for a
   crash: it gets no warning, and the next publication erases the one that it lacks.
 - **Should the files say which store they belong to?** They don't. So a log that's restored from the
-  wrong store answers for versions before the latest with that store's rules, and if the latest has a
-  baseline, a publication cuts that log and adds to it. `verify` finds it. Marking the files would
+  wrong store answers for versions before the latest with that store's rules, and if the latest has
+  a baseline, a publication cuts that log and adds to it. `verify` finds it. Marking the files would
   change their format.
 - **Should a publication read the whole log first?** It reads only what follows the last baseline,
   to stay quick. So it's acknowledged even if the log is damaged before that, and can then be read
@@ -27,7 +27,8 @@
   since queries never write.
 - **May two people change the same rule at once?** The spec refuses a change set only for a deleted
   rule, so they may. Both edits apply, and the later one wins on the parts that both set. So if one
-  person makes `block from 10.0.0.1` an `allow` while another widens it to `any`, it allows everyone.
+  person makes `block from 10.0.0.1` an `allow` while another widens it to `any`, it allows
+  everyone.
 
 ## Rules that must always hold
 1. Once I'm told that my change set is published, it survives whole, whenever the program is killed.

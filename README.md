@@ -113,8 +113,8 @@ These are about the calls that finish. It isn't proved that the program never pa
   several runs, and that the disk keeps what's written, through a crash too, is only tested.
 - A publication is acknowledged only after the log has been synced and then the head has been saved.
   Only `init` and `publish` write.
-- If the head is an older copy that lacks two or more of an undamaged log's publications, nothing is
-  answered or published. That no crash leaves such a head is only tested.
+- If the head is an older copy that lacks two or more of the publications in a sound, readable log,
+  nothing is answered or published. That no crash leaves such a head is only tested.
 - Clearing leftovers never picks a baseline that the head lists. That it finds them all is only
   tested.
 - A query takes the lock before it reads the head, and a publication takes it exclusively before it
@@ -132,8 +132,8 @@ These are about the calls that finish. It isn't proved that the program never pa
 - The query language, comparisons and all else that's printed.
 
 ## What's checked as it runs
-Checksums, a baseline's version and time, and the sequence of versions in the log, up to the one that
-the head names, are checked whenever they're read. The last two checks are proved to be made, and the
-first is only tested. A baseline that was rewritten with a right checksum and other rules is found
-only by `verify`, and a log that was rewritten that way may never be. A log from another store may
-also go unnoticed until `verify`.
+Checksums, a baseline's version and time, and the sequence of versions in the log, up to the one
+that the head names, are checked whenever they're read. The last two checks are proved to be made,
+and the first is only tested. A baseline that was rewritten with a right checksum and other rules is
+found only by `verify`, and a log that was rewritten that way may never be. A log from another store
+may also go unnoticed until `verify`.

@@ -80,6 +80,9 @@ fn Store.has_remains(self) -> Bool {
 // that time could give one answer now and another later.
 pub fn Store.view(self) -> View {
   claim before Store.read_view(_) { Store.lock returned _ }
+  claim if succeeds {
+    any Store.read_view(_) returned view { result.head == view.head }
+  }
 
   _lock = @lock(is_shared: true)
   @read_view()
