@@ -146,6 +146,21 @@ test "a comment on the command line ends with its line" with scenarios {
   })
 }
 
+test "nothing on a line runs if it goes on after a carriage return" with scenarios {
+  with_store(() => {
+    complaint = "expected the end of the line after a carriage return, but found"
+    hidden = "insert allow port 22 # ssh\rinsert block\npublish\n"
+    expect run_command("fw", input: hidden) == failure(2, "line 1: {complaint} \"insert\"")
+    expect run_command("fw '{hidden}'") == failure(2, "{complaint} \"insert\"")
+    expect run_command("fw", input: "list at v0\ndelete r3; publish # done\rlist\n")
+      == CommandResult { ..failure(2, "line 2: {complaint} \"list\""), stdout: "v0: 0 rules\n" }
+    expect ok("list") == first_version()
+
+    expect ok("insert allow port 22 # ssh\r\ninsert allow port 80\r\ninsert block\r\npublish\r\n")
+      == "published v2, inserting r4 to r6\n"
+  })
+}
+
 test "a change set is refused entirely if someone has since deleted one of its rules"
     with scenarios {
   with_store(() => {
