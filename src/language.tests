@@ -69,3 +69,29 @@ test "nothing that's doubtful is guessed at" {
 test "no line makes the parser panic" (start: Bool, text: Text) {
   _ = complaint(if start { "insert allow from {text}" } else { text })
 }
+
+table Piece | text: Str {
+  statement | "delete r1;"
+  comment   | "# note"
+  space     | " "
+  tab       | "\t"
+  cr        | "\r"
+}
+
+// An editor may show a new row after a carriage return, where a terminal writes over the old one.
+test "a line gives all the statements that its rows show, or is refused" (pieces: List<Piece>) {
+  var shown = 0, is_in_comment = false, has_returned = false, is_doubtful = false
+  for piece in pieces {
+    if piece is :statement and not is_in_comment { shown += 1 }
+    if piece is :statement | :comment and has_returned { is_doubtful = true }
+    if piece is :comment { is_in_comment = true }
+    if piece is :cr { (is_in_comment, has_returned) = (false, true) }
+  }
+
+  line = pieces.map(piece => piece.text).join("")
+  if is_doubtful {
+    expect complaint(line).contains("carriage return")
+  } else {
+    expect parse_line(line) == List.filled(shown, Statement.change(:delete(:published(1))))
+  }
+}
