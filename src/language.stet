@@ -23,6 +23,12 @@ type Parser { words: List<Str>, at: Size = 0 }
 
 // A semicolon separates statements, and # starts a comment.
 pub fn parse_line(line: Str) -> List<Statement> {
+  // What follows a carriage return may look like a line of its own, and yet be part of a comment.
+  if line.cut('\r').1 is some(rest) and not rest.is_blank() {
+    expected = "the end of the line after a carriage return"
+    fail SyntaxError { expected, found: rest.words().first() }
+  }
+
   var statements = List<Statement>()
   for text in line.cut('#').0.split(';') {
     if text.is_blank() { continue }
