@@ -76,6 +76,28 @@ test "two versions are compared by what stood in each" with scenarios {
   })
 }
 
+test "a rule that stayed put is called moved only if that makes for fewer moves" with scenarios {
+  with_store(() => {
+    _ = ok("move r3 first; move r1 last; publish")
+    expect ok("compare v1 v2; compare v2 v1") == lines([
+      "v1 to v2: 2 differences",
+      "moved r3 from 3 to 1: {rest}",
+      "moved r1 from 1 to 3: {ssh}",
+      "v2 to v1: 2 differences",
+      "moved r1 from 3 to 1: {ssh}",
+      "moved r3 from 1 to 3: {rest}",
+    ])
+
+    _ = ok("move r1 first; insert allow port 443 first; insert allow port 53 first; publish")
+    expect ok("compare v2 v3") == lines([
+      "v2 to v3: 3 differences",
+      "inserted r5 at 1: allow from any to any port 53",
+      "inserted r4 at 2: allow from any to any port 443",
+      "moved r1 from 3 to 3: {ssh}",
+    ])
+  })
+}
+
 test "a trace shows what each publication did to one rule" with scenarios {
   with_store(() => {
     _ = ok("insert block before r1; delete r2; publish")
