@@ -51,3 +51,65 @@ test "rules that are only shifted aren't listed, however many others move" {
   after = before.after(List.filled_by(count, i => Change.move(:published(5 * i + 2), :last)))
   expect between(before, after).size == count
 }
+
+// Makes a rule set with these ids, in this order.
+fn arranged(ids: [Id], ids_used: Size) -> RuleSet {
+  var changes = List.filled(ids_used, Change.insert(Rule { action: :allow }, :last))
+  for id in 1..=ids_used {
+    if not ids.has(id) { changes.push(:delete(:inserted(id))) }
+  }
+
+  rule_set.empty().after(changes + ids.map(id => Change.move(:inserted(id), :last)))
+}
+
+// How many rules are called moved, and how many of those have the same position in both versions.
+fn cost(before: [Id], after: [Id], moved: [Id]) -> (Int, Int) {
+  (moved.size, moved.count(id => before.find(id) == after.find(id)))
+}
+
+// Tries every choice of moved rules that leaves the others in one order.
+fn least_cost(before: [Id], after: [Id]) -> (Int, Int)? {
+  common = before.filter(id => after.has(id))
+  var choices: List<List<Id>> = [[]]
+  for id in common { choices = choices + choices.map(moved => moved + [id]) }
+
+  choices
+    .filter(moved => {
+      others = common.filter(id => not moved.has(id))
+      others == after.filter(id => others.has(id))
+    })
+    .map(moved => cost(before, after, moved))
+    .min()
+}
+
+fn moved_ids(before: RuleSet, after: RuleSet) -> List<Id> {
+  between(before, after).filter_map(found => if found is :moved(_, now) { now.id } else { none })
+}
+
+type Few = Int where 1 <= it <= 8
+
+fn distinct(drawn: [Few]) -> List<Id> { Set.of(drawn.map(id => Id(id))).keys() }
+
+test "the fewest rules are called moved, and then the fewest that kept their position" (
+  early: [Few; 12],
+  late: [Few; 12],
+) {
+  (before, after) = (distinct(early), distinct(late))
+  moved = moved_ids(arranged(before, 8), arranged(after, 8))
+  expect cost(before, after, moved) == least_cost(before, after)
+}
+
+test "the same holds for every order of five rules, with one of them new or none" {
+  var after = List<Id>()
+  for id in 1..=5 { after.insert(each(0..id), id) }
+  new_id = each(0, 2)
+  before = after.sorted().filter(id => id != new_id)
+  moved = moved_ids(arranged(before, 5), arranged(after, 5))
+  expect cost(before, after, moved) == least_cost(before, after)
+}
+
+test "when many rules are reversed, the one in the middle isn't called moved" {
+  before = List.filled_by(1001, i => Id(i + 1))
+  after = before.reversed()
+  expect moved_ids(arranged(before, 1001), arranged(after, 1001)) == after.filter(id => id != 501)
+}
