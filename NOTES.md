@@ -49,9 +49,10 @@
 - When no rule matches a packet, `match` says so, and assumes no default action.
 - A network with bits set after its prefix, such as 10.1.2.3/8, is refused. An IPv4 address in
   IPv6's mapped form counts as IPv4, so `::/0` doesn't cover it.
-- `compare` shows net differences, and calls as few rules moved as it can find. When two neighbors
-  swap, it may name either, and when three are reversed it may call the middle one moved from 2 to
-  2. `trace` shows a move when a change set moved that very rule.
+- `compare` shows net differences, and calls as few rules moved as possible. Among such answers, it
+  gives one that calls the fewest moved whose position is the same in both versions. Other ties,
+  such as two neighbors that swap, go either way. `trace` shows a move when a change set moved that
+  very rule.
 - `trace` shows each publication's net effect, and not the steps within it.
 - A baseline that can't be saved gets a warning, and the publication goes ahead.
 - A publication removes any `baseline-N` that the head doesn't list, such as a copy from another

@@ -1,5 +1,4 @@
 // How the rules of two versions differ.
-import diff
 import ./rule { Rule }
 import ./rule_set { Id, RuleSet }
 
@@ -13,14 +12,13 @@ pub type Difference =
   | edited(before: Standing, after: Standing)
 
 // Lists the deletions in their old order, and then the rest in their new order. A rule that only
-// shifts, because others come, go or move, isn't listed.
+// shifts, because others come, go or move, isn't listed. As few rules as possible are called moved,
+// and among those answers, as few as possible whose position is the same in both versions.
 pub fn between(before: RuleSet, after: RuleSet) -> List<Difference> {
   old_indexes = indexes(before)
   new_indexes = indexes(after)
-  unmoved = longest_common_order(
-    before.entries.map(entry => entry.id).filter(id => new_indexes.has(id)),
-    after.entries.map(entry => entry.id).filter(id => old_indexes.has(id)),
-  )
+  unmoved =
+    unmoved_indexes(after.entries.map(entry => old_indexes.get(entry.id)), before.entries.size)
 
   var differences = List<Difference>()
   for index, entry in before.entries {
@@ -29,7 +27,7 @@ pub fn between(before: RuleSet, after: RuleSet) -> List<Difference> {
 
   for index, entry in after.entries {
     was = old_indexes.get(entry.id).map(old_index => standing(before, old_index))
-    differences.append(of_rule(was, standing(after, index), not unmoved.has(entry.id)))
+    differences.append(of_rule(was, standing(after, index), not unmoved.has(index)))
   }
 
   differences
@@ -61,13 +59,56 @@ fn indexes(rules: RuleSet) -> Map<Id, Size> {
   found
 }
 
-fn longest_common_order(before: [Id], after: [Id]) -> Set<Id> {
-  var kept = Set<Id>()
-  for change in diff.items(before, after) {
-    if change is :same(index, _) { kept.add(before[index]) }
+// Some rules that are in the same order in both versions. `stayed_put` counts those whose position
+// is the same too, and `last` is the last one's index in the new version.
+data Chain { size: Int = 0, stayed_put: Int = 0, last: Size? = none }
+
+fn better(a: Chain, b: Chain) -> Chain {
+  if (b.size, b.stayed_put) > (a.size, a.stayed_put) { b } else { a }
+}
+
+// The new indexes of the rules in the best chain, given each new index's old one, if it has one.
+fn unmoved_indexes(old_indexes: [Size?], old_size: Size) -> Set<Size> {
+  var chains = Chains.new(old_size), previous = List<Size?>.filled(old_indexes.size, none)
+  for index, was in old_indexes {
+    old_index = was else continue
+    start = chains.best_before(old_index)
+    previous[index] = start.last
+    stayed_put = start.stayed_put + (if old_index == index { 1 } else { 0 })
+    chains.add(old_index, Chain { size: start.size + 1, stayed_put, last: index })
   }
 
-  kept
+  var unmoved = Set<Size>(), next = chains.best_before(old_size).last
+  while next is some(index) {
+    unmoved.add(index)
+    next = previous[index]
+  }
+
+  unmoved
+}
+
+// The chains so far, by the old index at which they end. It's a Fenwick tree, so each call takes
+// logarithmic time: `best[i]` is the best that ends from `i & (i + 1)` to `i`.
+type Chains { best: List<Chain> }
+
+fn Chains.new(old_size: Size) -> Chains { Chains { best: List.filled(old_size, Chain {}) } }
+
+fn Chains.add(edit self, old_index: Size, chain: Chain) {
+  var at: Int = old_index
+  while at < @best.size {
+    @best[at] = better(@best[at], chain)
+    at |= at + 1
+  }
+}
+
+fn Chains.best_before(self, old_index: Size) -> Chain {
+  var found = Chain {}, end: Int = old_index
+  while end > 0 {
+    found = better(found, @best[end - 1])
+    end &= end - 1
+  }
+
+  found
 }
 
 pub Difference is Shown {
