@@ -273,6 +273,23 @@ test "a leftover that can't be removed gets a warning, and goes with a later pub
   })
 }
 
+test "a user's file that's named like a baseline is neither removed nor replaced" with scenarios {
+  with_store(() => {
+    names: List<Text> = ["fw/baseline-2", "fw/baseline-4", "fw/baseline-20270106"]
+    for name in names { write_file(name, "my notes\n") }
+
+    for index, id in ["r1", "r2", "r3"] {
+      outcome = run_command("fw --baseline-every 1 'delete {id}; publish'")
+      expect outcome.exit_code == 0 and outcome.stdout == "published v{index + 2}\n"
+      expect names.all(name => read_file(name) == "my notes\n")
+      warning = "rulehist: warning: couldn't save a baseline: "
+      expect if id == "r2" { outcome.stderr == "" } else { outcome.stderr.starts_with(warning) }
+    }
+
+    expect ok("verify; list") == lines(["verified the log up to v4, and 1 baseline", "v4: 0 rules"])
+  })
+}
+
 test "a store has to be made, and only once" with scenarios {
   with_store(() => {
     expect run_command("other list") == failure(3, "there is no store here: `init` makes one")
