@@ -302,6 +302,17 @@ fn Store.remove_leftovers(self, head: Head) {
 
 // A folder by that name isn't ours.
 fn Store.remove_baseline(self, version: Version) {
+  // It removes only a file that it has read, and found to be a whole baseline of that version.
+  claim never uses files except [files.read, io.remove]
+  claim before io.remove(removed, _) {
+    removed == @baseline_path(version) and any io.read(path, _) returned saved {
+      path == removed
+        and frame.is_intact(saved)
+        and bytes.try_decode<Snapshot>(saved[frame.header_size..]) is some(snapshot)
+        and snapshot.stamp.version == version
+    }
+  }
+
   path = @baseline_path(version)
   if io.stat(path)?.kind == :file { io.remove(path, durable: false) }
 }

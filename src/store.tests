@@ -348,3 +348,46 @@ test "a publication removes the baselines that the head doesn't list, and nobody
   _ = store.publish([append])
   expect io.list_names("fw") == (others + ["baseline-2", "baseline-4", "head", "log"]).sorted()
 }
+
+// What a file that's named like an unlisted baseline may hold.
+type Contents = whole | other_version | cut(u16) | changed(u16) | extended | head | notes(List<u8>)
+
+fn Contents.bytes_for(self, version: Version) -> List<u8> {
+  stamp = Stamp { version: if self is :other_version { version + 1 } else { version } }
+  var saved = frame.wrap(bytes.encode(Snapshot { stamp, rules: rule_set.empty().after([append]) }))
+  match self {
+    :whole | :other_version => {}
+    :cut(at) => saved.truncate(Int(at) % saved.size)
+    :changed(at) => saved[Int(at) % saved.size] ^= 1
+    :extended => saved.push('\n')
+    :head => saved = io.read("fw/head")
+    :notes(notes) => saved = notes
+  }
+
+  saved
+}
+
+test "of the files that the head doesn't list, publications touch only whole baselines" (
+  planted: Map<model.Small, Contents>,
+  interval: model.Small,
+) {
+  store = new_store(interval)
+  var others = Map<Version, List<u8>>()
+  for version, contents in planted {
+    saved = contents.bytes_for(version)
+    io.save("fw/baseline-{version}", saved)
+    if contents is not :whole { others[version] = saved }
+  }
+
+  // A baseline whose name is taken is still due at the next publication.
+  var expected = List<Version>()
+  for version in 1..=4 {
+    expect store.publish([append]).version == version
+    is_due = version - (expected.last() else 0) >= interval
+    if is_due and not others.has(version) { expected.push(version) }
+  }
+
+  for version, saved in others { expect io.read("fw/baseline-{version}") == saved }
+  expect store.baseline_versions() == expected and store.verify() == expected.size
+  expect io.list_names("fw").size == 2 + others.size + expected.size
+}
