@@ -19,9 +19,6 @@
 - **Should a publication read the whole log first?** It reads only what follows the last baseline,
   to stay quick. So it's acknowledged even if the log is damaged before that, and can then be read
   only while a baseline past the damage is kept.
-- **May users keep files of their own in a store's folder?** They may, but one that's named like
-  `baseline-20270106` is taken for a leftover, and removed without a word. The alternative is to
-  remove only files that hold a baseline.
 - **How soon does an unpublished change set have to leave the disk?** No query ever shows it. But if
   its run was killed or failed while it wrote, its bytes stay until the next accepted publication,
   since queries never write.
@@ -38,6 +35,7 @@
 5. An edit does what it says, and the other rules keep their contents and their order.
 6. What the history says about a past version never changes.
 7. Damaged files are reported, and never give me a wrong answer.
+8. A file of my own that's named like a baseline is never removed or replaced.
 
 ## Other rules that a user would notice
 - A query sees only what's published, and not its own run's gathered changes.
@@ -55,8 +53,9 @@
   very rule.
 - `trace` shows each publication's net effect, and not the steps within it.
 - A baseline that can't be saved gets a warning, and the publication goes ahead.
-- A publication removes any `baseline-N` that the head doesn't list, such as a copy from another
-  store. If a leftover can't be removed, it warns and goes ahead, and the next one tries again.
+- A whole baseline that the head doesn't list is a leftover, even if it's a copy from another store.
+  If a leftover can't be removed, or a file that's named like one can't be read, the publication
+  warns and goes ahead, and the next one tries again.
 - Damage in the log fails only the statements that read that part. `verify` reads every part, and
   reports the first damage that it meets.
 - A head that lacks two or more of the log's publications stops every statement with exit code 3,

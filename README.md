@@ -73,9 +73,11 @@ of version N. All have checksums. To back up a store that's in use, hold its loc
 A baseline is saved after every 1,000 changes, or a tenth of the number of rules if that's more.
 `--baseline-every N` sets that for one run, and `--from-beginning` makes its queries ignore them.
 You may remove any baseline once `verify` has passed, and a damaged one is skipped with a warning.
-Each publication first erases whatever an interrupted one left in the folder, so give no file of
-your own there a name like `baseline-N`. To keep the rules private, set the folder's permissions,
-since a new baseline doesn't inherit the other files'.
+Each publication first erases whatever an interrupted one left in the folder. It removes a
+`baseline-N` that the head doesn't list only if that holds a whole baseline of version N. Any other
+is left as it is, and if a new baseline needs its name, the publication warns and goes without one.
+To keep the rules private, set the folder's permissions, since a new baseline doesn't inherit the
+other files'.
 
 With 5,000 rules and 100,000 changes, `list` took 10 ms and a publication 4 ms. With 100,000 rules
 they took up to 0.7 s, and `verify` took 9 s.
@@ -117,8 +119,9 @@ These are about the calls that finish. It isn't proved that the program never pa
   Only `init` and `publish` write.
 - If the head is an older copy that lacks two or more of the publications in a sound, readable log,
   nothing is answered or published. That no crash leaves such a head is only tested.
-- Clearing leftovers never picks a baseline that the head lists. That it finds them all is only
-  tested.
+- Clearing leftovers never picks a baseline that the head lists, and removes a `baseline-N` only
+  after reading it as a whole baseline of version N. A new baseline is saved only by a call that
+  replaces nothing. That all leftovers are found is only tested.
 - A query takes the lock before it reads the head, and a publication takes it exclusively before it
   reads the head or the clock. That it's held for long enough is only tested.
 

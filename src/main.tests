@@ -261,7 +261,11 @@ test "a head from an old backup is reported, and what was published since isn't 
 test "a leftover that can't be removed gets a warning, and goes with a later publication"
     with scenarios {
   with_store(() => {
-    write_file("fw/baseline-2", "rules")
+    // Putting the head back leaves what a kill just before its replacement does.
+    head = read_file_bytes("fw/head") else panic("no head")
+    _ = ok("delete r3; publish", "--baseline-every 1")
+    write_file("fw/head", head)
+
     main_host().edit_disk(disk => disk.denied.push("fw/baseline-2"))
     outcome = run_command("fw 'delete r1; publish'")
     expect outcome.exit_code == 0 and outcome.stdout == "published v2\n"
@@ -269,7 +273,7 @@ test "a leftover that can't be removed gets a warning, and goes with a later pub
 
     main_host().edit_disk(disk => disk.denied.clear())
     _ = ok("delete r2; publish")
-    expect read_file("fw/baseline-2") is none
+    expect read_file_bytes("fw/baseline-2") is none
   })
 }
 

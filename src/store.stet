@@ -9,7 +9,8 @@
 // fault before that end is damage, and so is a second publication after it, which no crash leaves.
 // Published bytes never change, so a reader needs only one look at the head to see a fixed history.
 // A baseline only saves time, and counts only once the head lists it. The next publication removes
-// any other, along with the half-saved files that a crash leaves.
+// any other, along with the half-saved files that a crash leaves. A baseline gets its name only
+// once it's whole, so anything else by such a name is the user's.
 part store_spec
 
 import bytes { Bytes }
@@ -160,7 +161,7 @@ pub fn Store.publish(self, changes: [Change]) -> Receipt {
   next = previous.after(publication) catch OutOfSequence(_) { panic("the next stamp follows") }
 
   // A leftover is never read, so it needn't hold up a publication. The next one tries again.
-  @remove_leftovers(view.head) catch e { warning.print("couldn't remove a leftover file: {e}") }
+  @remove_leftovers(view.head) catch e { warn_of_leftover(e) }
 
   var head = copy view.head
   head.latest = Mark { stamp: next.stamp, log_size: @append(head.latest, publication) }
@@ -295,12 +296,14 @@ fn Store.remove_leftovers(self, head: Head) {
   listed = Set.of(head.baselines.map(mark => mark.stamp.version))
   for name in names {
     if baseline_version(name) is some(version) and not listed.has(version) {
-      @remove_baseline(version)
+      // A user's file that can't be read mustn't keep the leftovers after it for good.
+      @remove_baseline(version) catch e { warn_of_leftover(e) }
     }
   }
 }
 
-// A folder by that name isn't ours.
+fn warn_of_leftover(e: io.Error) { warning.print("couldn't remove a leftover file: {e}") }
+
 fn Store.remove_baseline(self, version: Version) {
   // It removes only a file that it has read, and found to be a whole baseline of that version.
   claim never uses files except [files.read, io.remove]
@@ -314,17 +317,32 @@ fn Store.remove_baseline(self, version: Version) {
   }
 
   path = @baseline_path(version)
-  if io.stat(path)?.kind == :file { io.remove(path, durable: false) }
+  if is_one_frame(path) and decode_baseline(io.read(path))?.stamp.version == version {
+    io.remove(path, durable: false)
+  }
 }
+
+// This goes by the header alone, so that a user's large file isn't read at each publication.
+fn is_one_frame(path: Path) -> Bool {
+  if io.stat(path)?.kind != :file { return false }
+  file = io.open(path)
+  size = file.size()
+  file.read_exact(0, frame.header_size) is some(header) and frame.size(header, size) == size
+}
+
+fn decode_baseline(saved: [u8]) -> Snapshot? { bytes.try_decode<Snapshot>(try frame.unwrap(saved)) }
 
 // The publication goes ahead without its baseline, and the next one tries again.
 fn Store.try_save_baseline(self, snapshot: Snapshot) -> Bool {
-  claim if result { io.save(durable: true) returned _ }
-  claim before io.save(path, saved, _) {
+  claim if result { io.save_new returned _ }
+  claim before io.save_new(path, saved, _) {
     path == @baseline_path(snapshot.stamp.version) and frame.holds(saved, snapshot)
   }
 
-  io.save(@baseline_path(snapshot.stamp.version), frame.wrap(bytes.encode(snapshot))) catch e {
+  // It replaces nothing. A leftover by that name has been removed already.
+  claim never uses files except [io.save_new]
+
+  io.save_new(@baseline_path(snapshot.stamp.version), frame.wrap(bytes.encode(snapshot))) catch e {
     warning.print("couldn't save a baseline: {e}")
     return false
   }
@@ -350,8 +368,7 @@ fn Store.read_baseline(self, stamp: Stamp) -> Snapshot? {
   }
 
   damaged = Problem.damaged_baseline(stamp.version)
-  record = frame.unwrap(saved) else fail damaged
-  snapshot = bytes.try_decode<Snapshot>(record) else fail damaged
+  snapshot = decode_baseline(saved) else fail damaged
   if snapshot.stamp != stamp { fail damaged }
   snapshot
 }

@@ -232,11 +232,15 @@ test "a replay that goes on from an earlier version ends up the same" {
     == view.without_baselines().snapshot(:version(second))
 }
 
+fn forge_baseline(snapshot: Snapshot) {
+  io.save("fw/baseline-{snapshot.stamp.version}", frame.wrap(bytes.encode(snapshot)))
+}
+
 test "verify finds a baseline that's well formed but wrong" {
   store = new_store(1)
   _ = store.publish([append])
   expect store.verify() == 1
-  expect store.try_save_baseline(Snapshot { stamp: store.view().head.latest.stamp })
+  forge_baseline(Snapshot { stamp: store.view().head.latest.stamp })
   expect store.verify() fails Problem.damaged_baseline(1)
 }
 
@@ -335,7 +339,7 @@ test "a baseline with the right version but another time isn't believed" {
   store = new_store(1)
   _ = store.publish([append])
   stamp = store.view().head.latest.stamp
-  expect store.try_save_baseline(Snapshot { stamp: Stamp { ..stamp, time: stamp.time - 1us } })
+  forge_baseline(Snapshot { stamp: Stamp { ..stamp, time: stamp.time - 1us } })
   expect store.ids(:latest) == [1]
 }
 
@@ -343,7 +347,8 @@ test "a publication removes the baselines that the head doesn't list, and nobody
   store = new_store(2)
   for _ in 0..4 { _ = store.publish([append]) }
   others: List<Text> = ["baseline-", "baseline-02", "baseline-3.bak", "my-baseline-3", "notes"]
-  for name in others + ["baseline-1", "baseline-3", "baseline-5"] { io.save("fw/{name}", "rules") }
+  for name in others { io.save("fw/{name}", "rules") }
+  for version in [1, 3, 5] { forge_baseline(Snapshot { stamp: Stamp { version } }) }
 
   _ = store.publish([append])
   expect io.list_names("fw") == (others + ["baseline-2", "baseline-4", "head", "log"]).sorted()
@@ -390,4 +395,16 @@ test "of the files that the head doesn't list, publications touch only whole bas
   for version, saved in others { expect io.read("fw/baseline-{version}") == saved }
   expect store.baseline_versions() == expected and store.verify() == expected.size
   expect io.list_names("fw").size == 2 + others.size + expected.size
+}
+
+test "a file that can't be read is left, and doesn't shield the leftovers beside it" {
+  store = new_store(1)
+  for version in [1, 2, 3] { forge_baseline(Snapshot { stamp: Stamp { version } }) }
+  unreadable = each(1, 2, 3)
+  Fs.denied.push("fw/baseline-{unreadable}")
+  _ = store.publish([append])
+  expect store.baseline_versions() == if unreadable == 1 { [] } else { [1] }
+  for version in [2, 3] {
+    expect Fs.files.has("fw/baseline-{version}") == (version == unreadable)
+  }
 }
