@@ -341,3 +341,44 @@ test "a store in the first format has the same history, and takes publications" 
     expect ok("verify").starts_with("verified the log up to v4")
   })
 }
+
+fn files_in(folder: Str) -> List<(Text, List<u8>?)> {
+  names = main_host().edit_disk(disk => disk.files.keys())
+  names
+    .filter(name => name.starts_with("{folder}/"))
+    .sorted()
+    .map(name => (name, read_file_bytes(name)))
+}
+
+fn make_store(folder: Str, action: Str, options: Str) {
+  expect run_command("{folder} init") == CommandResult {}
+  statements = "insert {action} port 22; publish; insert {action} port 23; publish"
+  expect run_command("{folder} {options} '{statements}'").exit_code == 0
+}
+
+fn expect_foreign_log(folder: Str) {
+  files = files_in(folder)
+  for statements in [
+    "list at v1",
+    "versions",
+    "trace r1",
+    "verify",
+    "insert block; publish",
+    "init",
+  ] {
+    expect run_command("{folder} '{statements}'")
+      == failure(3, "the log and the head belong to different stores")
+  }
+
+  expect files_in(folder) == files
+}
+
+test "another store's log answers nothing, and isn't added to" with scenarios {
+  scenarios.run(main, autostart: false, () => {
+    options = each("", "--baseline-every 2")
+    make_store("a", "block", options)
+    make_store("b", "allow", options)
+    write_file("a/log", read_file_bytes("b/log") else panic("no log"))
+    expect_foreign_log("a")
+  })
+}
