@@ -1,6 +1,7 @@
+import clock { FakeClock }
 import system { FakeDisk }
 import ./model { Model, Step, first_steps }
-import ./rule { Rule }
+import ./rule { Action, Rule }
 
 with Fs, Disk, FileInfo, FileControl = FakeDisk.new()
 
@@ -406,5 +407,71 @@ test "a file that can't be read is left, and doesn't shield the leftovers beside
   expect store.baseline_versions() == if unreadable == 1 { [] } else { [1] }
   for version in [2, 3] {
     expect Fs.files.has("fw/baseline-{version}") == (version == unreadable)
+  }
+}
+
+type Sizes = List<model.Small> where 1 <= it.size <= 5
+
+fn store_of(folder: Path, action: Action, sizes: [model.Small], interval: Interval) -> Store {
+  store = Store { folder, baseline_interval: interval }
+  store.create()
+  for size in sizes {
+    _ = store.publish(List.filled(size, Change.insert(Rule { action }, :last)))
+  }
+
+  store
+}
+
+// Which of another store's files are restored into this one. With both its head and its log, this
+// would be that store.
+table Restored       | prefixes: List<Text> | is_refused: Bool {
+  log                | ["log"]              | true
+  log_and_baselines  | ["log", "baseline"]  | true
+  head               | ["head"]             | true
+  head_and_baselines | ["head", "baseline"] | true
+  baselines          | ["baseline"]         | false
+  end_of_log         | []                   | false
+}
+
+// The clock stands still, so that the two stores' versions have the same times. Unless the other
+// store's sizes are drawn too, they have the same places in the log.
+test "another store's files give this store's own answers or a failure" (
+  sizes: Sizes,
+  other_sizes: Sizes?,
+  interval: model.Small,
+  restored: Restored,
+  position: u16,
+) with Clock = FakeClock { frozen: true } {
+  store = store_of("fw", :block, sizes, interval)
+  _ = store_of("other", :allow, other_sizes else sizes, interval)
+  own = List.filled_by(sizes.size + 1, version => store.view().snapshot(:version(version)))
+
+  for name in io.list_names("other") {
+    if restored.prefixes.any(prefix => name.starts_with(prefix)) {
+      io.save("fw/{name}", io.read("other/{name}"))
+    }
+  }
+
+  if restored is :end_of_log {
+    (log, other_log) = (io.read("fw/log"), io.read("other/log"))
+    at = Int(position) % min(log.size, other_log.size)
+    io.save("fw/log", log[..at] + other_log[at..])
+  }
+
+  for version, expected in own {
+    var queries: List<AsOf> = [:version(version), :time(expected.stamp.time)]
+    if version == sizes.size { queries.push(:latest) }
+    for as_of in queries {
+      expect (store.view().snapshot(as_of) catch Problem(_) { expected }) == expected
+      expect (store.view().without_baselines().snapshot(as_of) catch Problem(_) { expected })
+        == expected
+    }
+  }
+
+  if restored.is_refused {
+    files = copy Fs.files
+    expect store.verify() fails Problem(_)
+    expect store.publish([append]) fails Problem(_)
+    expect Fs.files == files
   }
 }
