@@ -12,10 +12,6 @@
   unusable until a current head is put back. A rebuild would have to guess whether the log's last
   publication was acknowledged. For the same reason, a head that lacks only that one is taken for a
   crash: it gets no warning, and the next publication erases the one that it lacks.
-- **Should the files say which store they belong to?** They don't. So a log that's restored from the
-  wrong store answers for versions before the latest with that store's rules, and if the latest has
-  a baseline, a publication cuts that log and adds to it. `verify` finds it. Marking the files would
-  change their format.
 - **Should a publication read the whole log first?** It reads only what follows the last baseline,
   to stay quick. So it's acknowledged even if the log is damaged before that, and can then be read
   only while a baseline past the damage is kept.
@@ -36,6 +32,8 @@
 6. What the history says about a past version never changes.
 7. Damaged files are reported, and never give me a wrong answer.
 8. A file of my own that's named like a baseline is never removed or replaced.
+9. I never get another store's rules as mine, within the limit that README.md gives.
+10. A store that an earlier program wrote still opens, has the same history, and takes publications.
 
 ## Other rules that a user would notice
 - A query sees only what's published, and not its own run's gathered changes.
@@ -58,6 +56,9 @@
   warns and goes ahead, and the next one tries again.
 - Damage in the log fails only the statements that read that part. `verify` reads every part, and
   reports the first damage that it meets.
+- A log whose first publication is whole and another store's stops every statement with exit code 3,
+  and nothing is changed. One that's further in stops the statements that read it. Another store's
+  baseline counts as a damaged one.
 - A head that lacks two or more of the log's publications stops every statement with exit code 3,
   and nothing is changed. The message says where to cut the log, to give those publications up.
 - A publication that was never acknowledged may still have been made, whole. If its run was killed

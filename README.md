@@ -70,6 +70,12 @@ so a mistyped line can't lead to a partial change set.
 of version N. All have checksums. To back up a store that's in use, hold its lock, as in
 `flock -s fw cp -a fw backup`, and restore all of its files together.
 
+`init` gives a store a random id, which its head, publications and baselines all carry, so it can be
+moved or copied whole. With another store's log, statements exit with 3 and change nothing. The
+limit is that copies of one store aren't told apart, and nor are stores that were made before there
+were ids. Those work as before, but once this program has written to a store, an older one can't
+read it.
+
 A baseline is saved after every 1,000 changes, or a tenth of the number of rules if that's more.
 `--baseline-every N` sets that for one run, and `--from-beginning` makes its queries ignore them.
 You may remove any baseline once `verify` has passed, and a damaged one is skipped with a warning.
@@ -94,6 +100,9 @@ These are about the calls that finish. It isn't proved that the program never pa
 - That proof supposes that the head and the log are undamaged, and that a baseline with a right
   checksum holds what was saved there. It stops at the loaded rules. What `list`, `match`, `compare`
   and `trace` then print is only tested, and so is which versions `trace` loads.
+- Given an undamaged head, the rules that are loaded come only from publications and baselines that
+  carry its id, whatever the other files hold. That `verify` and `publish` refuse another store's
+  log, and that each store gets its own id, is only tested.
 - Given an undamaged log, `verify` passes only if every baseline that the head lists has its true
   time and place in the log, and is either gone or equal to a replay from the beginning.
 - A rule matches just the packets whose addresses begin with its prefixes and whose port is in its
@@ -134,11 +143,12 @@ These are about the calls that finish. It isn't proved that the program never pa
 - That damaged files are noticed: changed at random, cut short, or with right checksums and a wrong
   sequence of versions.
 - That traces, and what `match` and `list where` print, agree with plain models.
+- Reading what an earlier program wrote. The proofs about a store's history suppose that its files
+  are in today's format.
 - The query language, comparisons and all else that's printed.
 
 ## What's checked as it runs
 Checksums, a baseline's version and time, and the sequence of versions in the log, up to the one
 that the head names, are checked whenever they're read. The last two checks are proved to be made,
 and the first is only tested. A baseline that was rewritten with a right checksum and other rules is
-found only by `verify`, and a log that was rewritten that way may never be. A log from another store
-may also go unnoticed until `verify`.
+found only by `verify`, and a log that was rewritten that way may never be.

@@ -5,8 +5,12 @@ import ./rule_set { Change, RuleSet }
 // Version 0 is the empty rule set, before anything is published.
 pub type Version = Int where it >= 0
 
-// Where a version stands in the history.
-pub data Stamp { version: Version = 0, time: Moment = Moment.epoch() }
+// Drawn at random when a store is made.
+pub type StoreId = Int where it >= 0
+
+// Where a version stands, and in which store's history. Stores that were made before there were
+// ids have none, and never get one.
+pub data Stamp { version: Version = 0, time: Moment = Moment.epoch(), store: StoreId? = none }
 pub Stamp is Bytes
 
 pub data Publication { stamp: Stamp, changes: List<Change> }
@@ -24,14 +28,14 @@ pub data OutOfSequence {}
 // Times always rise, even if the clock goes back, so that a new version never changes what stood at
 // the time of an older one.
 pub fn Stamp.next(self, now: Moment) -> Stamp {
-  claim result.version == @version + 1
+  claim result.version == @version + 1 and result.store == @store
   claim if now > @time { result.time == now }
 
-  Stamp { version: @version + 1, time: max(now, @time + 1us) }
+  Stamp { ..self, version: @version + 1, time: max(now, @time + 1us) }
 }
 
 pub fn Stamp.follows(self, previous: Stamp) -> Bool {
-  @version - 1 == previous.version and @time > previous.time
+  @store == previous.store and @version - 1 == previous.version and @time > previous.time
 }
 
 // Whether the version had been published by then.
@@ -46,6 +50,7 @@ pub fn AsOf.includes(self, stamp: Stamp) -> Bool {
 // Whether `next` is the version that the publication makes of this one.
 pub spec fn Snapshot.leads_to(self, publication: Publication, next: Snapshot) -> Bool {
   next.stamp == publication.stamp
+    and next.stamp.store == @stamp.store
     and next.stamp.version == @stamp.version + 1
     and next.stamp.time > @stamp.time
     and @rules.leads_to(publication.changes, next.rules)
@@ -66,6 +71,9 @@ pub fn Snapshot.after(take self, publication: Publication) -> Snapshot {
   claim every next: Snapshot {
     if (old self).leads_to(publication, next) { succeeds and result == next }
   }
+
+  // No publication is applied to another store's rules.
+  claim if publication.stamp.store != old @stamp.store { fails }
 
   // A new version is never the answer for an older one's number or time.
   claim if succeeds {

@@ -382,3 +382,27 @@ test "another store's log answers nothing, and isn't added to" with scenarios {
     expect_foreign_log("a")
   })
 }
+
+test "a store in the first format and a later one don't take each other's logs" with scenarios {
+  scenarios.run(main, autostart: false, () => {
+    for (name, contents) in first_format { write_file("fw/{name}", contents) }
+    _ = ok("delete r2; publish", "--baseline-every 1")
+    make_store("a", "block", "--baseline-every 1")
+    (from, to) = each(("a", "fw"), ("fw", "a"))
+    write_file("{to}/log", read_file_bytes("{from}/log") else panic("no log"))
+    expect_foreign_log(to)
+  })
+}
+
+test "a store that's copied whole works as before" with scenarios {
+  scenarios.run(main, autostart: false, () => {
+    make_store("a", "block", "--baseline-every 2")
+    for (name, contents) in files_in("a") {
+      write_file("fw/{name.trim_prefix("a/")}", contents else panic("no file"))
+    }
+
+    expect ok("list at v1; list") == run_command("a 'list at v1; list'").stdout
+    expect ok("delete r1; publish; verify")
+      == lines(["published v3", "verified the log up to v3, and 1 baseline"])
+  })
+}

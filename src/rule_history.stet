@@ -12,7 +12,7 @@ pub data NoSuchRule { id: Id }
 
 // This scans the whole log, but only rebuilds the versions around the publications that matter.
 pub fn events(view: View, id: Id) -> List<Event> {
-  var found = List<Event>(), log = view.whole_log(), replay = store.beginning(), ids_used = 0
+  var found = List<Event>(), log = view.whole_log(), replay = view.beginning(), ids_used = 0
   while log.next() is some(publication) {
     (stamp, changes) = (publication.stamp, publication.changes)
     existed = id <= ids_used

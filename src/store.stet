@@ -10,15 +10,17 @@
 // Published bytes never change, so a reader needs only one look at the head to see a fixed history.
 // A baseline only saves time, and counts only once the head lists it. The next publication removes
 // any other, along with the half-saved files that a crash leaves. A baseline gets its name only
-// once it's whole, so anything else by such a name is the user's.
+// once it's whole, so anything else by such a name is the user's. The head, each publication and
+// each baseline name their store in their stamps, so another store's files never pass for its own.
 part store_spec
 
 import bytes { Bytes }
+import clock { random_id }
 import file_changes
 import file_trees
 import io
 import ./frame
-import ./history { AsOf, OutOfSequence, Publication, Snapshot, Stamp, Version }
+import ./history { AsOf, OutOfSequence, Publication, Snapshot, Stamp, StoreId, Version }
 import ./rule_set { Change, Id, Refusal }
 import ./warning
 
@@ -39,6 +41,7 @@ pub type Problem =
   | no_such_version(Version)
   | damaged_head
   | outdated_head(latest: Version, log_size: Size)
+  | foreign_log
   | damaged_log(Version)
   | damaged_baseline(Version)
   | unconfirmed(Version, io.Error)
@@ -51,11 +54,7 @@ pub type LogReader { file: io.File, read: Mark, end: Mark }
 
 // A replay that has reached some version, and can go on from there. `changes_replayed` counts from
 // its last baseline.
-pub type Replay {
-  pub readonly snapshot: Snapshot = Snapshot {},
-  log_size: Size = 0,
-  changes_replayed: Int = 0,
-}
+pub type Replay { pub readonly snapshot: Snapshot, log_size: Size = 0, changes_replayed: Int = 0 }
 
 // What a user is told once a publication is durable.
 pub data Receipt { version: Version, first_new_id: Id, next_id: Id, was_clock_behind: Bool }
@@ -64,11 +63,26 @@ pub fn Store.create(self) {
   io.make_folders(@folder)
   _lock = io.lock("{@folder}/")
 
-  is_used = if io.exists(@head_path()) { @read_view().head != Head {} } else { @has_remains() }
-  if is_used { fail Problem.not_empty }
+  // An empty store keeps its id, which an interrupted publication may have written to the log.
+  head = if io.exists(@head_path()) {
+    @read_view().head
+  } else if @has_remains() {
+    fail Problem.not_empty
+  } else {
+    empty_head(random_id(Int.max_value()))
+  }
+
+  if head != empty_head(head.store()) { fail Problem.not_empty }
   _ = io.open_to_write(@log_path())
-  @save_head(Head {})
+  @save_head(head)
 }
+
+fn empty_head(store: StoreId?) -> Head { Head { latest: origin(store) } }
+
+// Where a store's history begins.
+fn origin(store: StoreId?) -> Mark { Mark { stamp: Stamp { store } } }
+
+fn Head.store(self) -> StoreId? { @latest.stamp.store }
 
 // Whether a folder with no head has some of a history. An empty log isn't that, since it's what an
 // interrupted creation leaves.
@@ -153,7 +167,7 @@ pub fn Store.publish(self, changes: [Change]) -> Receipt {
 
   _lock = @lock(is_shared: false)
   view = @read_view()
-  Replay { snapshot: previous, changes_replayed, .. } = take view.advance(beginning(), :latest)
+  Replay { snapshot: previous, changes_replayed, .. } = take view.advance(view.beginning(), :latest)
   first_new_id = previous.rules.next_id
 
   now = Clock.now()
@@ -200,9 +214,7 @@ fn Store.read_view(self) -> View {
     }
   }
 
-  claim if succeeds {
-    Store.check_log_ends_near(latest: result.head.latest) returned _
-  }
+  claim if succeeds { Store.check_log(latest: result.head.latest) returned _ }
 
   saved = io.read(@head_path()) catch io.Error { reason: :missing, .. } {
     fail if @has_remains() { Problem.damaged_head } else { Problem.not_a_store }
@@ -210,13 +222,13 @@ fn Store.read_view(self) -> View {
 
   record = frame.unwrap(saved) else fail Problem.damaged_head
   head = bytes.try_decode<Head>(record) else fail Problem.damaged_head
-  @check_log_ends_near(head.latest)
+  @check_log(head.latest)
   View { store: self, head }
 }
 
-// A head from an older backup would hide acknowledged publications, and then have them cut off.
-// The caller has the lock, so the log isn't growing.
-fn Store.check_log_ends_near(self, latest: Mark) {
+// Checks that the log goes with the head. A head from an older backup would hide acknowledged
+// publications, and then have them cut off. The caller has the lock, so the log isn't growing.
+fn Store.check_log(self, latest: Mark) {
   claim never uses files except [files.read]
 
   // If the log can be opened, it passes only a head that lacks at most one of its publications.
@@ -233,10 +245,31 @@ fn Store.check_log_ends_near(self, latest: Mark) {
   // A missing log is reported by whatever needs it.
   log = io.open(@log_path()) catch io.Error { reason: :missing, .. } { return }
   size = log.size()
+
+  // A statement may need nothing else from the log, so reading its first publication is what finds
+  // another store's. That can be long, and is only read whole if its stamp gives cause.
+  start = origin(latest.stamp.store)
+  if not (first_stamp(log, size) is some(stamp) and stamp.follows(start.stamp)) {
+    _ = read_after(log, start, size)
+  }
+
   (_, unpublished) = read_after(log, latest, size) else return
   if read_after(log, unpublished, size) is not none {
     fail Problem.outdated_head(latest.stamp.version, latest.log_size)
   }
+}
+
+// A publication's field names and its stamp, which is the first field, fit in this many bytes.
+const max_opening_size = 64
+
+// The stamp that the log seems to begin with. No checksum has vouched for it.
+fn first_stamp(log: io.File, log_size: Size) -> Stamp? {
+  size = try Size.of(min(log_size - frame.header_size, max_opening_size))
+  opening = try log.read_exact(frame.header_size, size)
+  var reader = try bytes.In.of(opening, 0), at = 0
+  _ = try reader.names()
+  reader.moved(edit at)
+  bytes.try_decode_at<Stamp>(opening, edit at)
 }
 
 // Returns the log's new size, once the publication is on the disk.
@@ -384,6 +417,9 @@ pub fn View.without_baselines(self) -> View {
 pub fn View.snapshot(self, as_of: AsOf) -> Snapshot {
   claim never uses files except [files.read]
 
+  // Whatever the log and the baselines hold, it's a version of the store that the head names.
+  claim if succeeds and @head.names_one_store() { result.stamp.store == @head.store() }
+
   // It gives the version that stood then, just as a replay from the beginning makes it, whichever
   // baselines there are. So no two views of one history disagree (see `one_version_stood`).
   claim every past: Past {
@@ -397,10 +433,12 @@ pub fn View.snapshot(self, as_of: AsOf) -> Snapshot {
     if @has_read(past) and not past.is_before(as_of) { succeeds or fails io.Error }
   }
 
-  @advance(beginning(), as_of).snapshot
+  @advance(@beginning(), as_of).snapshot
 }
 
-pub fn beginning() -> Replay { Replay {} }
+pub fn View.beginning(self) -> Replay {
+  Replay { snapshot: Snapshot { stamp: origin(@head.store()).stamp } }
+}
 
 fn Replay.mark(self) -> Mark { Mark { stamp: @snapshot.stamp, log_size: @log_size } }
 
@@ -408,6 +446,12 @@ fn Replay.mark(self) -> Mark { Mark { stamp: @snapshot.stamp, log_size: @log_siz
 pub fn View.advance(self, take start: Replay, as_of: AsOf) -> Replay {
   claim never uses files except [files.read]
   claim if @head.baselines.is_empty() { Store.read_baseline never called }
+  claim if succeeds
+      and @head.names_one_store()
+      and (old start).snapshot.stamp.store == @head.store() {
+    result.snapshot.stamp.store == @head.store()
+  }
+
   claim every past: Past {
     if succeeds and @has_read(past) and (old start).is_part_of(past) {
       result.is_part_of(past)
@@ -430,6 +474,10 @@ pub fn View.advance(self, take start: Replay, as_of: AsOf) -> Replay {
   while as_of != :version(replay.snapshot.stamp.version) and log.next() is some(publication) {
     invariant log.end == @head.latest and log.file.name == @store.log_path().display()
     invariant log.read == replay.mark()
+    invariant if @head.names_one_store() and (old start).snapshot.stamp.store == @head.store() {
+      replay.snapshot.stamp.store == @head.store()
+    }
+
     invariant (old start).is_after(as_of) or not replay.is_after(as_of)
     invariant every past: Past {
       if @has_read(past) and (old start).is_part_of(past) { replay.is_part_of(past) }
@@ -492,7 +540,7 @@ pub fn View.verify(self) -> Int {
   }
 
   log_only = @without_baselines()
-  var replay = beginning(), checked = 0
+  var replay = @beginning(), checked = 0
   for done, mark in @head.baselines {
     invariant every past: Past {
       if @has_read_log_of(past) {
@@ -515,7 +563,7 @@ pub fn View.verify(self) -> Int {
 
 pub fn View.latest_version(self) -> Version { @head.latest.stamp.version }
 
-pub fn View.whole_log(self) -> LogReader { @log_from(Mark {}) }
+pub fn View.whole_log(self) -> LogReader { @log_from(origin(@head.store())) }
 
 fn View.log_from(self, start: Mark) -> LogReader {
   LogReader { file: io.open(@store.log_path()), read: start, end: @head.latest }
@@ -528,6 +576,11 @@ pub fn LogReader.next(edit self) -> Publication? {
     publication.stamp.version == old @read.stamp.version + 1
       and publication.stamp.time > old @read.stamp.time
       and @read.stamp == publication.stamp
+  }
+
+  // It gives nothing from another store.
+  claim if succeeds and result is some(publication) {
+    publication.stamp.store == old @read.stamp.store
   }
 
   // What it gives as the head's version has the time and the place that the head says.
@@ -559,7 +612,8 @@ pub fn LogReader.next(edit self) -> Publication? {
   publication
 }
 
-// The next version's publication and mark, if it's whole in the log's first `log_size` bytes.
+// The next version's publication and mark, if it's whole in the log's first `log_size` bytes. It
+// fails if what's there is another store's.
 fn read_after(log: io.File, previous: Mark, log_size: Size) -> (Publication, Mark)? {
   claim if succeeds and result is some((publication, mark)) {
     publication.stamp.follows(previous.stamp)
@@ -569,13 +623,16 @@ fn read_after(log: io.File, previous: Mark, log_size: Size) -> (Publication, Mar
 
   claim every past: Past {
     v = previous.stamp.version
-    if succeeds
+    if not fails io.Error
         and past.is_replay()
         and past.has(previous)
         and v < past.latest()
         and past.ends[past.latest()] <= log_size
         and io.holds(log.name, past.log) {
-      result is some((publication, mark)) and publication == past.publications[v] and past.has(mark)
+      succeeds
+        and result is some((publication, mark))
+        and publication == past.publications[v]
+        and past.has(mark)
     }
   }
 
@@ -593,6 +650,7 @@ fn read_after(log: io.File, previous: Mark, log_size: Size) -> (Publication, Mar
   }
 
   publication = try bytes.try_decode<Publication>(try frame.unwrap(framed))
+  if publication.stamp.store != previous.stamp.store { fail Problem.foreign_log }
   if not publication.stamp.follows(previous.stamp) { return none }
   (publication, Mark { stamp: publication.stamp, log_size: previous.log_size + size })
 }
@@ -606,6 +664,7 @@ pub Problem is Shown {
       :damaged_head => "the store's head file is damaged or missing"
       :outdated_head(latest, log_size) => "the head is older than the log: put back a newer one, "
         + "or give up all that came after v{latest} by cutting the log to {log_size} bytes"
+      :foreign_log => "the log and the head belong to different stores"
       :damaged_log(version) => "the log is damaged at v{version}"
       :damaged_baseline(version) => "baseline-{version} is damaged, and can safely be removed"
       :unconfirmed(version, e) => "v{version} may or may not have been published: {e}"

@@ -106,9 +106,9 @@ test "a replay starts from the newest baseline that's early enough" {
   store = new_store(3)
   for _ in 0..8 { _ = store.publish([append]) }
   view = store.view()
-  expect List.filled_by(9, v => view.advance(beginning(), :version(v)).changes_replayed)
+  expect List.filled_by(9, v => view.advance(view.beginning(), :version(v)).changes_replayed)
     == [0, 1, 2, 0, 1, 2, 0, 1, 2]
-  expect store.view().without_baselines().advance(beginning(), :latest).changes_replayed == 8
+  expect view.without_baselines().advance(view.beginning(), :latest).changes_replayed == 8
 }
 
 test "baselines can be removed, and the next publication makes up for it" {
@@ -229,7 +229,7 @@ test "a replay that goes on from an earlier version ends up the same" {
   view = store.view()
   first = each(0..=7)
   second = each(first..=7)
-  expect view.advance(view.advance(beginning(), :version(first)), :version(second)).snapshot
+  expect view.advance(view.advance(view.beginning(), :version(first)), :version(second)).snapshot
     == view.without_baselines().snapshot(:version(second))
 }
 
@@ -303,13 +303,11 @@ test "a log that doesn't end as its head says is damaged" {
   expect store.ids(:latest) fails Problem.damaged_log(_)
 }
 
-test "another store's log doesn't answer for the version that the head names" {
+test "the log of a copy that went its own way doesn't answer for the version that the head names" {
   store = new_store(1)
   _ = store.publish([append])
-  other = Store { folder: "other" }
-  other.create()
-  other.forge_log([Publication { ..inserting(1, 10), changes: [] }])
-  io.save("fw/log", io.read("other/log"))
+  stamp = Stamp { ..store.view().head.latest.stamp, time: Moment.from_seconds(10) }
+  io.save("fw/log", frame.wrap(bytes.encode(Publication { stamp, changes: [] })))
 
   expect store.ids(:version(1)) == [1]
   expect store.view().without_baselines().snapshot(:version(1)) fails Problem.damaged_log(1)
@@ -474,4 +472,40 @@ test "another store's files give this store's own answers or a failure" (
     expect store.publish([append]) fails Problem(_)
     expect Fs.files == files
   }
+}
+
+test "an empty store doesn't take another's one publication for its own interrupted one" {
+  store = new_store()
+  _ = store_of("other", :allow, [1], 1)
+  io.save("fw/log", io.read("other/log"))
+  files = copy Fs.files
+  expect store.verify() fails Problem.foreign_log
+  expect store.publish([append]) fails Problem.foreign_log
+  expect store.create() fails Problem.foreign_log
+  expect Fs.files == files
+}
+
+test "creating an empty store again changes nothing" {
+  store = new_store()
+  files = copy Fs.files
+  store.create()
+  expect Fs.files == files
+}
+
+test "damage at the start of the log isn't taken for another store's" {
+  store = new_store(1)
+  _ = store.publish([append])
+  var log = io.read("fw/log")
+  log[each(0..log.size)] ^= 1
+  io.save("fw/log", log)
+  expect store.publish([append]).version == 2 and store.ids(:latest) == [1, 2]
+  expect store.verify() fails Problem.damaged_log(1)
+}
+
+// The format orders fields by a hash of their names, so a new one could come before the stamp.
+// Every statement would then read the whole first publication.
+test "a publication's stamp is found from its first few bytes" (publication: Publication) {
+  log = frame.wrap(bytes.encode(publication))
+  io.save("log", log)
+  expect first_stamp(io.open("log"), log.size) == publication.stamp
 }

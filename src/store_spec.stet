@@ -16,11 +16,13 @@ spec fn Past.latest(self) -> Int { @publications.size }
 spec fn Past.is_replay(self) -> Bool {
   @snapshots.size == @latest() + 1
     and @ends.size == @latest() + 1
-    and @snapshots[0] == Snapshot {}
+    and @snapshots[0] == Snapshot { stamp: Stamp { store: @snapshots[0].stamp.store } }
     and @ends[0] == 0
     and @ends[@latest()] <= @log.size
     and (every v in 0..=@latest() {
-      @snapshots[v].stamp.version == v and @ends[v] <= @ends[@latest()]
+      @snapshots[v].stamp.version == v
+        and @snapshots[v].stamp.store == @snapshots[0].stamp.store
+        and @ends[v] <= @ends[@latest()]
     })
     and every v in 0..@latest() {
       @snapshots[v].leads_to(@publications[v], @snapshots[v + 1])
@@ -47,6 +49,10 @@ spec fn Past.ends_at(self, mark: Mark) -> Bool {
 // A head may list a baseline for any versions, or for none.
 spec fn Head.describes(self, past: Past) -> Bool {
   past.ends_at(@latest) and every mark in @baselines { past.has(mark) }
+}
+
+spec fn Head.names_one_store(self) -> Bool {
+  every mark in @baselines { mark.stamp.store == @latest.stamp.store }
 }
 
 spec fn Replay.is_part_of(self, past: Past) -> Bool {
@@ -124,8 +130,13 @@ spec fn Head.extends(self, earlier: Head, mark: Mark) -> Bool {
 }
 
 // A new store holds a history, whatever is in its log.
-pub proof fn history_begins(log: List<u8>) {
-  claim Head {}.describes(Past { snapshots: [Snapshot {}], publications: [], ends: [0], log })
+pub proof fn history_begins(store: StoreId?, log: List<u8>) {
+  claim empty_head(store).describes(Past {
+    snapshots: [Snapshot { stamp: Stamp { store } }],
+    publications: [],
+    ends: [0],
+    log,
+  })
 }
 
 // So does a store after what `Store.publish` writes, and all of its earlier versions are as they
