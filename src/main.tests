@@ -1,3 +1,4 @@
+import time
 import server/scenarios { CommandResult, move_clock, run_command, start_command, wait }
 import server/scenarios { main_host, read_file, read_file_bytes, remove_file, write_file }
 import ./commands { failure, lines, ok }
@@ -136,6 +137,37 @@ test "a clock that goes back doesn't rewrite the past" with scenarios {
     expect outcome.stdout == "published v2\n" and outcome.stderr.contains("the clock is behind")
     expect ok("list at {time_of(1)}") == first_version()
     expect heading("list at {time_of(2)}") == "v2: 2 rules"
+  })
+}
+
+test "a query by time warns of a version that a wrong clock may have kept out" with scenarios {
+  with_store(() => {
+    before = Clock.now()
+    move_clock(8760h)
+    _ = ok("delete r1; publish")
+    move_clock(-8760h)
+    wait(1m)
+    outcome = run_command("fw 'insert allow port 22 first; publish'")
+    expect outcome.exit_code == 0 and outcome.stderr.contains("the clock is behind")
+    wait(1m)
+    after = Clock.now()
+
+    options = each("", "--from-beginning")
+    packet = "from 192.0.2.1 to 192.0.2.2 port 22"
+    warning = "rulehist: warning: v3 is left out at {after}, but the clock says that it was "
+      + "published by then, so a wrong clock may have spoiled this answer\n"
+    for query in ["match at WHEN {packet}", "list at WHEN", "compare WHEN v3", "compare v2 WHEN"] {
+      expect run_command("fw {options} {query.replace("WHEN", "{after}")}")
+        == CommandResult { stdout: ok(query.replace("WHEN", "v1")), stderr: warning }
+      for when in ["{before}", "v2", "latest", time_of(3)] {
+        _ = ok(query.replace("WHEN", when), options)
+      }
+    }
+
+    [_, second, third] = ok("versions").lines().map(line => "{line}") else panic("not 3 versions")
+    expect second == "v2 {time_of(2)} 1 change"
+    reading = third.trim_prefix("v3 {time_of(3)} 1 change (clock: ").trim_suffix(")")
+    expect time.parse(reading) is some(kept) and before < kept < after and "{kept}" == reading
   })
 }
 
