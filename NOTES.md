@@ -1,13 +1,6 @@
 # Notes
 
 ## Open questions
-- **What time does a version get when the clock has gone back?** It gets the time just after the
-  version before it, with a warning, so that the past isn't rewritten. The price is that one
-  publication under a clock that's far ahead pushes every later time beyond it, and a query by the
-  true time then leaves those versions out, with no warning. Queries by version aren't affected.
-  And a version that's published after the clock went back changes the answer for the times between
-  its own and the clock's old reading, which a query may already have asked about. The alternative
-  is to refuse publications while the clock is behind.
 - **Should a lost or outdated head be rebuilt from the log?** Nothing does that, so the store is
   unusable until a current head is put back. A rebuild would have to guess whether the log's last
   publication was acknowledged. For the same reason, a head that lacks only that one is taken for a
@@ -26,7 +19,8 @@
 ## Rules that must always hold
 1. Once I'm told that my change set is published, it survives whole, whenever the program is killed.
 2. A change set that wasn't published leaves no trace, and nobody ever sees half of one.
-3. A query gives the same rules in the same order, from a baseline or from the beginning.
+3. A query gives the same rules in the same order, and the same clock warning, from a baseline or
+   from the beginning.
 4. A change set that refers to a deleted rule is refused entirely.
 5. An edit does what it says, and the other rules keep their contents and their order.
 6. What the history says about a past version never changes.
@@ -42,6 +36,9 @@
 - Publishing an empty change set is an error. One whose changes cancel out still makes a version.
 - A version stands from its own time, to the microsecond. A time before v1 gives the empty v0, and a
   time in the future gives the latest version.
+- A clock that reads exactly the last version's time isn't behind. The new version is dated a
+  microsecond later, with no warning and no kept reading.
+- `compare` checks each of its two times against the kept readings, so it may warn twice.
 - When no rule matches a packet, `match` says so, and assumes no default action.
 - A network with bits set after its prefix, such as 10.1.2.3/8, is refused. An IPv4 address in
   IPv6's mapped form counts as IPv4, so `::/0` doesn't cover it.

@@ -45,7 +45,7 @@ and none of it runs.
 | `match [at WHEN] from ADDRESS to ADDRESS port N` | Finds the first rule that matches a packet |
 | `compare WHEN WHEN` | Lists what was deleted, inserted, moved and edited |
 | `trace ID` | Lists what each publication did to a rule, with its version and time |
-| `versions` | Lists the versions and their times |
+| `versions` | Lists the versions, their times and any kept reading of the clock |
 | `verify` | Reads the whole log, and checks each baseline against a replay from the beginning |
 
 - PARTS are any of `allow` or `block`, `from ADDRESSES`, `to ADDRESSES` and `port PORTS`.
@@ -65,10 +65,22 @@ so a mistyped line can't lead to a partial change set.
 | 3 | The store is missing or damaged, or can't be read or written |
 | 4 | A publication may have been made, but couldn't be confirmed. Look before you send it again |
 
+## When the clock is wrong
+Versions' times only rise. If the clock is behind the latest version, a publication warns, is dated
+just after that version, and keeps the clock's reading. Its line in `versions` then ends with
+` (clock: TIME)`.
+
+Nobody can tell which reading was wrong, so queries still go by the versions' dates. But when
+`list`, `match` or `compare` is given a time, and leaves out a version whose kept reading is at or
+before it, a warning on standard error names the first such version. A query by version or `latest`
+never gets that warning. The limit is that a wrong clock shows only once a publication finds it
+behind.
+
 ## The files
-`log` has every publication, `head` says how much of it is published, and `baseline-N` is a full copy
-of version N. All have checksums. To back up a store that's in use, hold its lock, as in
-`flock -s fw cp -a fw backup`, and restore all of its files together.
+`log` has every publication, `head` says how much of it is published and which versions kept a
+reading, and `baseline-N` is a full copy of version N. All have checksums. To back up a store that's
+in use, hold its lock, as in `flock -s fw cp -a fw backup`, and restore all of its files
+together.
 
 `init` gives a store a random id, which its head, publications and baselines all carry, so it can be
 moved or copied whole. With another store's log, statements exit with 3 and change nothing. The
@@ -103,8 +115,12 @@ These are about the calls that finish. It isn't proved that the program never pa
 - Given an undamaged head, the rules that are loaded come only from publications and baselines that
   carry its id, whatever the other files hold. That `verify` and `publish` refuse another store's
   log, and that each store gets its own id, is only tested.
+- Given an undamaged head and log, the search for a version in doubt finds the first one that a time
+  leaves out and whose kept reading is at or before it, if there is one. It uses no baseline. That
+  queries then print the warning, and only for a time, is only tested.
 - Given an undamaged log, `verify` passes only if every baseline that the head lists has its true
-  time and place in the log, and is either gone or equal to a replay from the beginning.
+  time and place in the log, and is either gone or equal to a replay from the beginning. The head's
+  summary of the kept readings has to be right too.
 - A rule matches just the packets whose addresses begin with its prefixes and whose port is in its
   range, and `match` picks the first rule that does. A rule passes a filter just when it has the
   filter's action, if there is one, and some packet fits both. That's for every network that can be
@@ -118,10 +134,11 @@ These are about the calls that finish. It isn't proved that the program never pa
   deleted rule's id never comes back.
 - A version gets the clock's time, if that's after the last one's. Versions and their times only
   rise, so a new version never counts as of an older one's number or time.
+- The clock's reading is logged with the changes just when it's before the last version's time.
 
 **Writing**
 - A publication logs its change set right after the latest version, and any baseline that it saves
-  is the version that results. Its head adds only those. A lemma shows that such writes leave an
+  is the version that results. Its head adds only those, and any kept reading. A lemma shows that such writes leave an
   undamaged history, with the earlier versions unchanged. No one claim joins these steps over
   several runs, and that the disk keeps what's written, through a crash too, is only tested.
 - A publication is acknowledged only after the log has been synced and then the head has been saved.
@@ -142,7 +159,8 @@ These are about the calls that finish. It isn't proved that the program never pa
   publication as after it.
 - That damaged files are noticed: changed at random, cut short, or with right checksums and a wrong
   sequence of versions.
-- That traces, and what `match` and `list where` print, agree with plain models.
+- That traces, the rules that `compare` calls moved, and what `match` and `list where` print, agree
+  with plain models.
 - Reading what an earlier program wrote. The proofs about a store's history suppose that its files
   are in today's format.
 - The query language, comparisons and all else that's printed.

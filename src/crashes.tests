@@ -123,6 +123,22 @@ test "a power cut after a kill doesn't leave a head that looks outdated" with sc
   })
 }
 
+test "whatever fails, a reading of the clock lasts just when its changes do" with scenarios {
+  set_time_limit(120s)
+  with_store(() => {
+    move_clock(day * 3650)
+    _ = ok("delete r1; publish")
+    move_clock(day * -3650)
+    code = simulate(() => run_command("fw {with_baseline} 'delete r2; publish'").exit_code)
+    power_loss()
+
+    is_published = ok("verify").starts_with("verified the log up to v3")
+    if code == 0 { expect is_published }
+    expect ok("versions").contains("(clock: ") == is_published
+    expect run_command("fw list at 2035-01-01T00:00:00Z").stderr.contains("v3") == is_published
+  })
+}
+
 test "a change set vanishes with the process that was gathering it" with scenarios {
   with_store(() => {
     before = ok("list")

@@ -13,7 +13,8 @@ pub type StoreId = Int where it >= 0
 pub data Stamp { version: Version = 0, time: Moment = Moment.epoch(), store: StoreId? = none }
 pub Stamp is Bytes
 
-pub data Publication { stamp: Stamp, changes: List<Change> }
+// `clock_reading` is kept only if the clock was behind the history.
+pub data Publication { stamp: Stamp, changes: List<Change>, clock_reading: Moment? = none }
 pub Publication is Bytes { is_saved = true }
 
 // All that a replay knows at one version. A baseline is a saved Snapshot.
@@ -32,6 +33,11 @@ pub fn Stamp.next(self, now: Moment) -> Stamp {
   claim if now > @time { result.time == now }
 
   Stamp { ..self, version: @version + 1, time: max(now, @time + 1us) }
+}
+
+// Nobody can tell whether a clock that's behind this version is wrong now or was wrong then.
+pub fn Stamp.reading_to_keep(self, now: Moment) -> Moment? {
+  if now < @time { now } else { none }
 }
 
 pub fn Stamp.follows(self, previous: Stamp) -> Bool {

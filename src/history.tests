@@ -20,3 +20,8 @@ test "a publication that's skipped, repeated or back-dated isn't replayed" {
   )
   expect Snapshot { stamp: third }.after(Publication { stamp, changes: [] }) fails OutOfSequence {}
 }
+
+test "a reading is kept only if it's before the last version's time" {
+  expect third.reading_to_keep(at(100) - 1us) == at(100) - 1us
+  expect third.reading_to_keep(each(at(100), at(101))) is none
+}

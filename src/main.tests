@@ -130,12 +130,18 @@ test "a time finds the version that stood then" with scenarios {
   })
 }
 
+fn clock_warning(version: Int, asked: Str) -> Text {
+  "rulehist: warning: v{version} is left out at {asked}, but the clock says that it was published "
+    + "by then, so a wrong clock may have spoiled this answer\n"
+}
+
 test "a clock that goes back doesn't rewrite the past" with scenarios {
   with_store(() => {
     move_clock(each(-1h, -2s))
     outcome = run_command("fw 'delete r1; publish'")
     expect outcome.stdout == "published v2\n" and outcome.stderr.contains("the clock is behind")
-    expect ok("list at {time_of(1)}") == first_version()
+    expect run_command("fw list at {time_of(1)}")
+      == CommandResult { stdout: first_version(), stderr: clock_warning(2, time_of(1)) }
     expect heading("list at {time_of(2)}") == "v2: 2 rules"
   })
 }
@@ -154,8 +160,7 @@ test "a query by time warns of a version that a wrong clock may have kept out" w
 
     options = each("", "--from-beginning")
     packet = "from 192.0.2.1 to 192.0.2.2 port 22"
-    warning = "rulehist: warning: v3 is left out at {after}, but the clock says that it was "
-      + "published by then, so a wrong clock may have spoiled this answer\n"
+    warning = clock_warning(3, "{after}")
     for query in ["match at WHEN {packet}", "list at WHEN", "compare WHEN v3", "compare v2 WHEN"] {
       expect run_command("fw {options} {query.replace("WHEN", "{after}")}")
         == CommandResult { stdout: ok(query.replace("WHEN", "v1")), stderr: warning }

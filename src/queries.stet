@@ -1,21 +1,35 @@
 // Answers queries, as the text that's printed.
 import ./difference
-import ./history { Snapshot }
+import ./history { AsOf, Snapshot }
 import ./language { Query }
 import ./rule { Packet, Parts }
 import ./rule_history
 import ./rule_set { Entry, Id }
 import ./store { View }
+import ./warning
 
 pub fn answer(view: View, query: Query) -> Text {
   match query {
-    :list(as_of, filter) => list(view.snapshot(as_of), filter)
-    :first_match(as_of, packet) => first_match(view.snapshot(as_of), packet)
-    :compare(before, after) => compare(view.snapshot(before), view.snapshot(after))
+    :list(as_of, filter) => list(load(view, as_of), filter)
+    :first_match(as_of, packet) => first_match(load(view, as_of), packet)
+    :compare(before, after) => compare(load(view, before), load(view, after))
     :history(id) => trace_rule(view, id)
     :versions => versions(view)
     :verify => verify(view)
   }
+}
+
+// Gives the version that stood then, with a warning if the clock's readings leave that in doubt.
+fn load(view: View, as_of: AsOf) -> Snapshot {
+  snapshot = view.snapshot(as_of)
+  if as_of is :time(time) and view.first_doubted(snapshot.stamp.version, time) is some(version) {
+    warning.print(
+      "v{version} is left out at {time}, but the clock says that it was published by "
+        + "then, so a wrong clock may have spoiled this answer"
+    )
+  }
+
+  snapshot
 }
 
 fn list(snapshot: Snapshot, filter: Parts) -> Text {
@@ -62,7 +76,8 @@ fn versions(view: View) -> Text {
   var text = "", log = view.whole_log()
   while log.next() is some(publication) {
     changes = publication.changes.size.with_noun("change", "changes")
-    text.add("{publication.stamp} {changes}\n")
+    clock = if publication.clock_reading is some(reading) { " (clock: {reading})" } else { "" }
+    text.add("{publication.stamp} {changes}{clock}\n")
   }
 
   text

@@ -1,7 +1,8 @@
 // The history on disk. A store is a folder that holds:
 //
 //   log         every publication, in order
-//   head        how much of the log is published, and which versions have a baseline
+//   head        how much of the log is published, and which versions have a baseline or kept a
+//               reading of the clock
 //   baseline-N  all the rules at version N
 //
 // A publication is appended to the log and synced, and then takes effect at one instant, when the
@@ -21,6 +22,7 @@ import file_trees
 import io
 import ./frame
 import ./history { AsOf, OutOfSequence, Publication, Snapshot, Stamp, StoreId, Version }
+import ./lags { Lags }
 import ./rule_set { Change, Id, Refusal }
 import ./warning
 
@@ -32,7 +34,7 @@ pub type Interval = Int where it >= 1
 // A version, and where its publication ends in the log.
 data Mark { stamp: Stamp = Stamp {}, log_size: Size = 0 }
 
-data Head { latest: Mark = Mark {}, baselines: List<Mark> = [] }
+data Head { latest: Mark = Mark {}, baselines: List<Mark> = [], lags: Lags = Lags {} }
 Head is Bytes { is_saved = true }
 
 pub type Problem =
@@ -112,6 +114,23 @@ pub fn Store.publish(self, changes: [Change]) -> Receipt {
   // The version's time comes from the clock.
   claim before Stamp.next(_, time) { Clock.now() returned time }
 
+  // A clock that's behind has its reading logged, and that's just when the user is told of it.
+  claim before Store.append(_, _, written) {
+    any Stamp.next(previous, time) returned _ {
+      if time < previous.time {
+        written.clock_reading == time
+      } else {
+        written.clock_reading is none
+      }
+    }
+  }
+
+  claim if succeeds {
+    any Store.append(_, _, written) returned _ {
+      result.was_clock_behind == (written.clock_reading is not none)
+    }
+  }
+
   // Nothing is written for a change set that's refused.
   claim before Store.remove_leftovers(_, head) {
     (any Store.read_view(_) returned view { view.head == head })
@@ -143,6 +162,7 @@ pub fn Store.publish(self, changes: [Change]) -> Receipt {
     any Store.read_view(_) returned view {
       any Store.append(_, _, written) returned log_size {
         head.extends(view.head, Mark { stamp: written.stamp, log_size })
+          and head.lags == view.head.lags.after(written)
           and (head.baselines == view.head.baselines or Store.try_save_baseline returned true)
       }
     }
@@ -171,7 +191,8 @@ pub fn Store.publish(self, changes: [Change]) -> Receipt {
   first_new_id = previous.rules.next_id
 
   now = Clock.now()
-  publication = Publication { stamp: previous.stamp.next(now), changes }
+  clock_reading = previous.stamp.reading_to_keep(now)
+  publication = Publication { stamp: previous.stamp.next(now), changes, clock_reading }
   next = previous.after(publication) catch OutOfSequence(_) { panic("the next stamp follows") }
 
   // A leftover is never read, so it needn't hold up a publication. The next one tries again.
@@ -179,6 +200,7 @@ pub fn Store.publish(self, changes: [Change]) -> Receipt {
 
   var head = copy view.head
   head.latest = Mark { stamp: next.stamp, log_size: @append(head.latest, publication) }
+  head.lags = (take head.lags).after(publication)
   is_due = @is_baseline_due(changes_replayed + changes.size, next.rules.entries.size)
   if is_due and @try_save_baseline(next) { head.baselines.push(head.latest) }
 
@@ -188,7 +210,7 @@ pub fn Store.publish(self, changes: [Change]) -> Receipt {
     version,
     first_new_id,
     next_id: next.rules.next_id,
-    was_clock_behind: now < next.stamp.time - 1us,
+    was_clock_behind: clock_reading is not none,
   }
 }
 
@@ -409,9 +431,9 @@ fn Store.read_baseline(self, stamp: Stamp) -> Snapshot? {
 // The same history, in which every replay starts from the beginning.
 pub fn View.without_baselines(self) -> View {
   claim result.head.baselines.is_empty() and result.head.latest == @head.latest
-  claim result.store.folder == @store.folder
+  claim result.store.folder == @store.folder and result.head.lags == @head.lags
 
-  View { ..self, head: Head { latest: @head.latest } }
+  View { ..self, head: Head { latest: @head.latest, lags: @head.lags } }
 }
 
 pub fn View.snapshot(self, as_of: AsOf) -> Snapshot {
@@ -434,6 +456,20 @@ pub fn View.snapshot(self, as_of: AsOf) -> Snapshot {
   }
 
   @advance(@beginning(), as_of).snapshot
+}
+
+// The first version that a query for `time` leaves out, though by the clock it had been published.
+// `stood` is the version that the query gives.
+pub fn View.first_doubted(self, stood: Version, time: Moment) -> Version? {
+  claim every past: Past {
+    if past.is_replay()
+        and @head.lags.summarize(past.publications, past.latest())
+        and past.stood(stood, :time(time)) {
+      lags.is_first_doubted(result, past.publications, stood, time)
+    }
+  }
+
+  @head.lags.first_doubted(stood, time)
 }
 
 pub fn View.beginning(self) -> Replay {
@@ -539,6 +575,12 @@ pub fn View.verify(self) -> Int {
     if succeeds and @has_read_log_of(past) { @head.describes(past) and has_found_only(past) }
   }
 
+  claim every past: Past {
+    if succeeds and @has_read_log_of(past) {
+      @head.lags.summarize(past.publications, past.latest())
+    }
+  }
+
   log_only = @without_baselines()
   var replay = @beginning(), checked = 0
   for done, mark in @head.baselines {
@@ -558,7 +600,28 @@ pub fn View.verify(self) -> Int {
   }
 
   _ = log_only.advance(replay, :latest)
+  if @logged_lags() != @head.lags { fail Problem.damaged_head }
   checked
+}
+
+fn View.logged_lags(self) -> Lags {
+  claim every past: Past {
+    if succeeds and @has_read_log_of(past) { result.summarize(past.publications, past.latest()) }
+  }
+
+  var found = Lags {}, log = @whole_log()
+  while log.next() is some(publication) {
+    invariant log.end == @head.latest and log.file.name == @store.log_path().display()
+    invariant every past: Past {
+      if @has_read_log_of(past) {
+        past.has(log.read) and found.summarize(past.publications, log.read.stamp.version)
+      }
+    }
+
+    found = found.after(publication)
+  }
+
+  found
 }
 
 pub fn View.latest_version(self) -> Version { @head.latest.stamp.version }

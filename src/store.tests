@@ -509,3 +509,13 @@ test "a publication's stamp is found from its first few bytes" (publication: Pub
   io.save("log", log)
   expect first_stamp(io.open("log"), log.size) == publication.stamp
 }
+
+test "verify finds a head that has lost a reading of the clock" with Clock = FakeClock {} {
+  store = new_store(each(1, 1000))
+  _ = store.publish([append])
+  Clock.ms -= 5000
+  expect store.publish([append]).was_clock_behind
+  expect store.verify() succeeds
+  store.save_head(Head { ..store.view().head, lags: Lags {} })
+  expect store.verify() fails Problem.damaged_head
+}

@@ -131,6 +131,7 @@ spec fn Head.extends(self, earlier: Head, mark: Mark) -> Bool {
 
 // A new store holds a history, whatever is in its log.
 pub proof fn history_begins(store: StoreId?, log: List<u8>) {
+  claim empty_head(store).lags.summarize([], 0)
   claim empty_head(store).describes(Past {
     snapshots: [Snapshot { stamp: Stamp { store } }],
     publications: [],
@@ -153,6 +154,12 @@ pub proof fn publishing_extends(
   require frame.holds(framed, publication),
     after.latest.log_size == before.latest.log_size + framed.size
   require after.extends(before, Mark { stamp: publication.stamp, log_size: after.latest.log_size })
+  claim if before.lags.summarize(past.publications, past.latest()) {
+    before.lags.after(publication).summarize(past.publications + [publication], past.latest() + 1)
+  } by {
+    prove before.lags.summarize(past.publications + [publication], past.latest())
+  }
+
   claim after.describes(Past {
     snapshots: past.snapshots + [next],
     publications: past.publications + [publication],
