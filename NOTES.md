@@ -1,20 +1,7 @@
 # Notes
 
 ## Open questions
-- **Should a lost or outdated head be rebuilt from the log?** Nothing does that, so the store is
-  unusable until a current head is put back. A rebuild would have to guess whether the log's last
-  publication was acknowledged. For the same reason, a head that lacks only that one is taken for a
-  crash: it gets no warning, and the next publication erases the one that it lacks.
-- **Should a publication read the whole log first?** It reads only what follows the last baseline,
-  to stay quick. So it's acknowledged even if the log is damaged before that, and can then be read
-  only while a baseline past the damage is kept.
-- **How soon does an unpublished change set have to leave the disk?** No query ever shows it. But if
-  its run was killed or failed while it wrote, its bytes stay until the next accepted publication,
-  since queries never write.
-- **May two people change the same rule at once?** The spec refuses a change set only for a deleted
-  rule, so they may. Both edits apply, and the later one wins on the parts that both set. So if one
-  person makes `block from 10.0.0.1` an `allow` while another widens it to `any`, it allows
-  everyone.
+None.
 
 ## Rules that must always hold
 1. Once I'm told that my change set is published, it survives whole, whenever the program is killed.
@@ -33,6 +20,8 @@
 - A query sees only what's published, and not its own run's gathered changes.
 - A change set is checked when it's published, against the rules as they are then. It's also refused
   if it refers to a rule that it has itself deleted, or moves a rule next to itself.
+- Two people's edits of one rule both apply, and the later one wins on the parts that both set. So if
+  one makes `block from 10.0.0.1` an `allow` while another widens it to `any`, it allows everyone.
 - Publishing an empty change set is an error. One whose changes cancel out still makes a version.
 - A version stands from its own time, to the microsecond. A time before v1 gives the empty v0, and a
   time in the future gives the latest version.
@@ -53,6 +42,12 @@
   warns and goes ahead, and the next one tries again.
 - Damage in the log fails only the statements that read that part. `verify` reads every part, and
   reports the first damage that it meets.
+- A publication needn't read the log before the last baseline. So it's acknowledged even if that part
+  is damaged, and can then be read only while a baseline past the damage is kept.
+- Nothing rebuilds a lost or outdated head. One that lacks only the log's last publication is taken
+  for a crash: it gets no warning, and the next publication erases the one that it lacks.
+- The bytes of a change set whose run was killed or failed may stay until the next publication,
+  though no query shows them.
 - A log whose first publication is whole and another store's stops every statement with exit code 3,
   and nothing is changed. One that's further in stops the statements that read it. Another store's
   baseline counts as a damaged one.
