@@ -12,7 +12,7 @@ None.
 5. An edit does what it says, and the other rules keep their contents and their order.
 6. What the history says about a past version never changes.
 7. Damaged files are reported, and never give me a wrong answer.
-8. A file of my own that's named like a baseline is never removed or replaced.
+8. A `baseline-N` that doesn't hold a whole baseline of version N is never removed or replaced.
 9. I never get another store's rules as mine, within the limit that README.md gives.
 10. A store that an earlier program wrote still opens, has the same history, and takes publications.
 
@@ -20,8 +20,9 @@ None.
 - A query sees only what's published, and not its own run's gathered changes.
 - A change set is checked when it's published, against the rules as they are then. It's also refused
   if it refers to a rule that it has itself deleted, or moves a rule next to itself.
-- Two people's edits of one rule both apply, and the later one wins on the parts that both set. So if
-  one makes `block from 10.0.0.1` an `allow` while another widens it to `any`, it allows everyone.
+- Two people's edits of one rule both apply, and the later one wins on the parts that both set. So
+  if one makes `block from 10.0.0.1` an `allow` while another widens it to `any`, it allows
+  everyone.
 - Publishing an empty change set is an error. One whose changes cancel out still makes a version.
 - A version stands from its own time, to the microsecond. A time before v1 gives the empty v0, and a
   time in the future gives the latest version.
@@ -42,15 +43,16 @@ None.
   warns and goes ahead, and the next one tries again.
 - Damage in the log fails only the statements that read that part. `verify` reads every part, and
   reports the first damage that it meets.
-- A publication needn't read the log before the last baseline. So it's acknowledged even if that part
-  is damaged, and can then be read only while a baseline past the damage is kept.
+- A publication needn't read the log before the last baseline. So it's acknowledged even if that
+  part is damaged, and can then be read only while a baseline past the damage is kept.
 - Nothing rebuilds a lost or outdated head. One that lacks only the log's last publication is taken
   for a crash: it gets no warning, and the next publication erases the one that it lacks.
 - The bytes of a change set whose run was killed or failed may stay until the next publication,
   though no query shows them.
 - A log whose first publication is whole and another store's stops every statement with exit code 3,
-  and nothing is changed. One that's further in stops the statements that read it. Another store's
-  baseline counts as a damaged one.
+  and nothing is changed. Another store's publication further in stops the statements that read it,
+  as damage does. So if that log's first publication is damaged too, and the latest version has a
+  baseline, a publication may still be added to it. Another store's baseline counts as damaged.
 - A head that lacks two or more of the log's publications stops every statement with exit code 3,
   and nothing is changed. The message says where to cut the log, to give those publications up.
 - A publication that was never acknowledged may still have been made, whole. If its run was killed

@@ -79,8 +79,7 @@ behind.
 ## The files
 `log` has every publication, `head` says how much of it is published and which versions kept a
 reading, and `baseline-N` is a full copy of version N. All have checksums. To back up a store that's
-in use, hold its lock, as in `flock -s fw cp -a fw backup`, and restore all of its files
-together.
+in use, hold its lock, as in `flock -s fw cp -a fw backup`, and restore all of its files together.
 
 `init` gives a store a random id, which its head, publications and baselines all carry, so it can be
 moved or copied whole. With another store's log, statements exit with 3 and change nothing. The
@@ -112,9 +111,9 @@ These are about the calls that finish. It isn't proved that the program never pa
 - That proof supposes that the head and the log are undamaged, and that a baseline with a right
   checksum holds what was saved there. It stops at the loaded rules. What `list`, `match`, `compare`
   and `trace` then print is only tested, and so is which versions `trace` loads.
-- Given an undamaged head, the rules that are loaded come only from publications and baselines that
-  carry its id, whatever the other files hold. That `verify` and `publish` refuse another store's
-  log, and that each store gets its own id, is only tested.
+- Given an undamaged head, a version that's loaded carries its id, whatever the other files hold,
+  and no publication is applied to the rules of another id. That `verify` and `publish` refuse
+  another store's log, and that each store gets its own id, is only tested.
 - Given an undamaged head and log, the search for a version in doubt finds the first one that a time
   leaves out and whose kept reading is at or before it, if there is one. It uses no baseline. That
   queries then print the warning, and only for a time, is only tested.
@@ -138,9 +137,10 @@ These are about the calls that finish. It isn't proved that the program never pa
 
 **Writing**
 - A publication logs its change set right after the latest version, and any baseline that it saves
-  is the version that results. Its head adds only those, and any kept reading. A lemma shows that such writes leave an
-  undamaged history, with the earlier versions unchanged. No one claim joins these steps over
-  several runs, and that the disk keeps what's written, through a crash too, is only tested.
+  is the version that results. Its head adds only those, and any kept reading. A lemma shows that
+  such writes leave an undamaged history, with the earlier versions unchanged. No one claim joins
+  these steps over several runs, and that the disk keeps what's written, through a crash too, is
+  only tested.
 - A publication is acknowledged only after the log has been synced and then the head has been saved.
   Only `init` and `publish` write.
 - If the head is an older copy that lacks two or more of the publications in a sound, readable log,
