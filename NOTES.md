@@ -15,6 +15,8 @@ None.
 8. A `baseline-N` that doesn't hold a whole baseline of version N is never removed or replaced.
 9. I never get another store's rules as mine, within the limit that README.md gives.
 10. A store that an earlier program wrote still opens, has the same history, and takes publications.
+11. An audit agrees with `match`: it never misses a rule that decided some of the traffic, and never
+    names one that decided none.
 
 ## Other rules that a user would notice
 - A query sees only what's published, and not its own run's gathered changes.
@@ -28,7 +30,8 @@ None.
   time in the future gives the latest version.
 - A clock that reads exactly the last version's time isn't behind. The new version is dated a
   microsecond later, with no warning and no kept reading.
-- `compare` checks each of its two times against the kept readings, so it may warn twice.
+- `compare`, `audit` and `changes` check each of their two times against the kept readings, so they
+  may warn twice.
 - When no rule matches a packet, `match` says so, and assumes no default action.
 - A network with bits set after its prefix, such as 10.1.2.3/8, is refused. An IPv4 address in
   IPv6's mapped form counts as IPv4, so `::/0` doesn't cover it.
@@ -37,6 +40,17 @@ None.
   such as two neighbors that swap, go either way. `trace` shows a move when a change set moved that
   very rule.
 - `trace` shows each publication's net effect, and not the steps within it.
+- `audit` and `changes` refuse a span whose first version is later than its second as `backwards`.
+  Two times that give the same version are accepted in either order.
+- An audit's traffic is every packet that `match` accepts and that fits the filter. That includes
+  port 0, and a packet from an IPv4 address to an IPv6 one or the other way round.
+- An edit that changes a rule ends its stretch, even if it makes no difference to the audited
+  traffic. A move alone doesn't, and nor do edits that cancel out within one publication.
+- Stretches are in order of their first version, and then of the rule's position in that version,
+  with `no rule matches` last.
+- `changes` orders its lines by version, then by the id's number, and then as `trace` does.
+- A rule that one publication inserted and deleted passes no filter of `changes`, not even
+  `where from any`.
 - A baseline that can't be saved gets a warning, and the publication goes ahead.
 - A whole baseline that the head doesn't list is a leftover, even if it's a copy from another store.
   If a leftover can't be removed, or a file that's named like one can't be read, the publication
