@@ -12,8 +12,12 @@ pub type Query =
   | first_match(AsOf, Packet)
   | compare(AsOf, AsOf)
   | history(Id)
+  | changes(Inquiry)
   | versions
   | verify
+
+// A question about the versions from `first` to `last`. A brief answer leaves out the times.
+pub data Inquiry { first: AsOf, last: AsOf, filter: Parts, is_brief: Bool }
 
 // `found` is none at the end of a statement.
 pub data SyntaxError { expected: Text, found: Text? }
@@ -57,6 +61,7 @@ fn Parser.statement(edit self) -> Statement {
     return :query(:history(@value("a rule, such as r7", parse_id)))
   }
 
+  if @accept("changes") { return :query(:changes(@inquiry())) }
   if @accept("versions") { return :query(:versions) }
   if @accept("verify") { return :query(:verify) }
   fail @error("a statement, such as list or insert")
@@ -66,6 +71,15 @@ fn Parser.rule(edit self) -> Rule {
   Rule { action: @value("allow or block", word => Action.from_name(word)) }.with_parts(
     @parts(false)
   )
+}
+
+fn Parser.inquiry(edit self) -> Inquiry {
+  Inquiry {
+    first: @as_of(),
+    last: @as_of(),
+    filter: @optional_filter(),
+    is_brief: @accept("brief"),
+  }
 }
 
 fn Parser.optional_filter(edit self) -> Parts {

@@ -34,6 +34,13 @@ test "a query's version or time" {
     == :query(:list(:time(Moment.from_seconds(5)), Parts {}))
 }
 
+test "a span's filter comes before `brief`" {
+  whole = Inquiry { first: :version(1), last: :latest, filter: Parts {}, is_brief: false }
+  expect parse("changes v1 latest") == :query(:changes(whole))
+  expect parse("changes v1 latest where port 22 brief")
+    == :query(:changes(Inquiry { ..whole, filter: Parts { ports: ssh }, is_brief: true }))
+}
+
 test "separators and comments" {
   expect parse_line(each("", " ; ;", "# publish")) == []
   expect parse_line("discard;publish # ; discard") == [:discard, :publish]
@@ -61,6 +68,9 @@ test "nothing that's doubtful is guessed at" {
     "list at 2027-01-06T09:30:00",
     "match from 10.0.0.0/8 to ::1 port 1",
     "match from ::1 to ::1",
+    "changes v1",
+    "changes v1 v2 where brief",
+    "changes v1 v2 brief where allow",
     "publish now",
   )
   expect parse_line(line) fails SyntaxError { .. }

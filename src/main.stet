@@ -5,6 +5,7 @@ import ./language { SyntaxError }
 import ./rule_history { NoSuchRule }
 import ./rule_set { Refusal }
 import ./session { Session }
+import ./span { Backwards }
 import ./store { Store }
 
 // Keeps the history of a firewall's rules in the folder STORE. It runs the statements in WORD...,
@@ -21,6 +22,7 @@ import ./store { Store }
 //   match [at WHEN] from ADDRESS to ADDRESS port N
 //   compare WHEN WHEN
 //   trace ID
+//   changes WHEN WHEN [where PARTS] [brief]
 //   versions
 //   verify                        check every baseline against a replay from the beginning
 //
@@ -89,6 +91,7 @@ fn main() -> u8 {
       SyntaxError(e) => (:misspelled, "{e}")
       Refusal(e) => (:refused, "the change set is refused: {e}")
       NoSuchRule(e) => (:refused, "there is no rule r{e.id}")
+      Backwards(e) => (:refused, "the span is backwards: v{e.first} is later than v{e.last}")
       session.Problem(e) => (if e is :receipt_lost(_, _) { :unconfirmed } else { :refused }, "{e}")
       store.Problem(e) => (exit_for(e), "{e}")
       io.Error(e) => (if e.reason is :closed { :closed_pipe } else { :storage }, "{e}")

@@ -1,10 +1,11 @@
 // Answers queries, as the text that's printed.
 import ./difference
-import ./history { AsOf, Snapshot }
-import ./language { Query }
+import ./history { AsOf, Snapshot, Stamp }
+import ./language { Inquiry, Query }
 import ./rule { Packet, Parts }
 import ./rule_history
 import ./rule_set { Entry, Id }
+import ./span { Span }
 import ./store { View }
 import ./warning
 
@@ -14,6 +15,7 @@ pub fn answer(view: View, query: Query) -> Text {
     :first_match(as_of, packet) => first_match(load(view, as_of), packet)
     :compare(before, after) => compare(load(view, before), load(view, after))
     :history(id) => trace_rule(view, id)
+    :changes(inquiry) => list_changes(view, inquiry)
     :versions => versions(view)
     :verify => verify(view)
   }
@@ -22,14 +24,23 @@ pub fn answer(view: View, query: Query) -> Text {
 // Gives the version that stood then, with a warning if the clock's readings leave that in doubt.
 fn load(view: View, as_of: AsOf) -> Snapshot {
   snapshot = view.snapshot(as_of)
-  if as_of is :time(time) and view.first_doubted(snapshot.stamp.version, time) is some(version) {
+  warn_if_in_doubt(view, as_of, snapshot.stamp)
+  snapshot
+}
+
+fn load_span(view: View, inquiry: Inquiry) -> Span {
+  start = view.advance(view.beginning(), inquiry.first)
+  warn_if_in_doubt(view, inquiry.first, start.snapshot.stamp)
+  Span.new(view, start, load(view, inquiry.last).stamp.version)
+}
+
+fn warn_if_in_doubt(view: View, as_of: AsOf, stood: Stamp) {
+  if as_of is :time(time) and view.first_doubted(stood.version, time) is some(version) {
     warning.print(
       "v{version} is left out at {time}, but the clock says that it was published by "
         + "then, so a wrong clock may have spoiled this answer"
     )
   }
-
-  snapshot
 }
 
 fn list(snapshot: Snapshot, filter: Parts) -> Text {
@@ -64,9 +75,17 @@ fn compare(before: Snapshot, after: Snapshot) -> Text {
 
 fn trace_rule(view: View, id: Id) -> Text {
   var text = ""
-  for event in rule_history.events(view, id) {
-    what = if event.difference is some(found) { "{found}" } else { "inserted and deleted r{id}" }
-    text.add("{event.stamp} {what}\n")
+  for event in rule_history.events(view, id) { text.add("{event.stamp} {event.outcome()}\n") }
+  text
+}
+
+fn list_changes(view: View, inquiry: Inquiry) -> Text {
+  var walk = load_span(view, inquiry)
+  events = rule_history.events_in(edit walk, inquiry.filter)
+  var text = "{walk}: {events.size.with_noun("difference", "differences")}\n"
+  for event in events {
+    when = if inquiry.is_brief { "v{event.stamp.version}" } else { "{event.stamp}" }
+    text.add("{when} {event.outcome()}\n")
   }
 
   text

@@ -1,12 +1,14 @@
-// Traces one rule through the history.
+// Traces rules through the history.
 import ./difference { Difference, Standing }
 import ./history { Stamp }
+import ./rule { Parts }
 import ./rule_set { Change, Id, RuleSet }
+import ./span { Span }
 import ./store { View }
 
-// What one publication did to the rule, taken as a whole. `difference` is none if the rule was
+// What one publication did to a rule, taken as a whole. `difference` is none if the rule was
 // inserted and deleted by the same one, and so never stood.
-pub data Event { stamp: Stamp, difference: Difference? }
+pub data Event { stamp: Stamp, id: Id, difference: Difference? }
 
 pub data NoSuchRule { id: Id }
 
@@ -18,19 +20,15 @@ pub fn events(view: View, id: Id) -> List<Event> {
     existed = id <= ids_used
     ids_used += changes.count(change => change is :insert(_, _))
     is_born = not existed and id <= ids_used
-    if not is_born and not changes.any(change => is_about(change, id)) { continue }
+    if not is_born and not changes.any(change => change.subject() == id) { continue }
 
     replay = view.advance(replay, :version(stamp.version - 1))
     before = standing(replay.snapshot.rules, id)
     replay = view.advance(replay, :version(stamp.version))
     after = standing(replay.snapshot.rules, id)
 
-    if before is none and after is none { found.push(Event { stamp, difference: none }) }
-    is_moved = changes.any(change => change is :move(_, _) and is_about(change, id))
-    for each_one in difference.of_rule(before, after, is_moved) {
-      found.push(Event { stamp, difference: each_one })
-    }
-
+    is_moved = changes.any(change => change is :move(_, _) and change.subject() == id)
+    found.append(events_of_rule(stamp, id, before, after, is_moved))
     if after is none { break }
   }
 
@@ -38,8 +36,59 @@ pub fn events(view: View, id: Id) -> List<Event> {
   found
 }
 
-fn is_about(change: Change, id: Id) -> Bool {
-  change is :update(ref, _) | :move(ref, _) | :delete(ref) and ref == :published(id)
+// Walks to the span's end, and gives the events of the rules that pass the filter just before or
+// just after each publication.
+pub fn events_in(edit walk: Span, filter: Parts) -> List<Event> {
+  var found = List<Event>()
+  while walk.upcoming() is some(publication) {
+    changes = publication.changes
+    var ids = Set.of(changes.filter_map(change => change.subject()))
+    moved =
+      Set.of(changes.filter(change => change is :move(_, _)).filter_map(move => move.subject()))
+    first_new = walk.snapshot().rules.next_id
+    before = standings(walk.snapshot().rules, ids)
+    walk.step()
+    for id in first_new..walk.snapshot().rules.next_id { ids.add(id) }
+    after = standings(walk.snapshot().rules, ids)
+
+    for id in ids.keys().sorted() {
+      (was, now) = (before.get(id), after.get(id))
+      if filter == Parts {} or passes(was, filter) or passes(now, filter) {
+        found.append(events_of_rule(publication.stamp, id, was, now, moved.has(id)))
+      }
+    }
+  }
+
+  found
+}
+
+fn passes(stood: Standing?, filter: Parts) -> Bool {
+  stood is some(found) and found.rule.passes(filter)
+}
+
+// The events of a rule that the publication inserted or named.
+fn events_of_rule(
+  stamp: Stamp,
+  id: Id,
+  before: Standing?,
+  after: Standing?,
+  is_moved: Bool,
+) -> List<Event> {
+  if before is none and after is none { return [Event { stamp, id, difference: none }] }
+  difference.of_rule(before, after, is_moved).map(found => Event { stamp, id, difference: found })
+}
+
+pub fn Event.outcome(self) -> Text {
+  if @difference is some(found) { "{found}" } else { "inserted and deleted r{@id}" }
 }
 
 fn standing(rules: RuleSet, id: Id) -> Standing? { difference.standing(rules, try rules.find(id)) }
+
+fn standings(rules: RuleSet, ids: Set<Id>) -> Map<Id, Standing> {
+  var found = Map<Id, Standing>()
+  for index, entry in rules.entries {
+    if ids.has(entry.id) { found[entry.id] = difference.standing(rules, index) }
+  }
+
+  found
+}

@@ -1,5 +1,6 @@
 import system { FakeDisk }
 import ./model { Model, Small, Step, first_steps }
+import ./rule { Action, Ports }
 import ./store { Store }
 
 with Fs, Disk, FileInfo, FileControl = FakeDisk.new()
@@ -44,5 +45,44 @@ test "a trace agrees with the model, from baselines or from the beginning" (
       expect events(view, traced).map(event => (Int(event.stamp.version), event.difference))
         == expected
     }
+  }
+}
+
+test "a span's events are the traces of all the rules that pass the filter" (
+  steps: List<Step>,
+  size: Small,
+  interval: Small,
+  skipped: (Small, Small),
+  action: Action?,
+  port: Small?,
+) {
+  fw = Store { folder: "fw", baseline_interval: interval }
+  fw.create()
+  var states: List<Model> = [Model {}]
+  for change_set in (first_steps() + steps).chunks(size) {
+    states.push(states[states.size - 1].after(change_set) else continue)
+    _ = fw.publish(change_set.map(step => step.change()))
+  }
+
+  first = min(skipped.0, states.size) - 1
+  last = max(first, states.size - skipped.1)
+  var expected = List<Event>()
+  for id in 1..=states[last].ids_used {
+    for event in events(fw.view(), id) {
+      version = event.stamp.version
+      is_kept = (states[version - 1].rows + states[version].rows).any(row => {
+        row.id == id and (action else row.action) == row.action and (port else row.port) == row.port
+      })
+
+      if first < version <= last and (is_kept or (action is none and port is none)) {
+        expected.push(event)
+      }
+    }
+  }
+
+  filter = Parts { action, ports: port.map(only => Ports { low: u16(only), high: u16(only) }) }
+  for view in [fw.view(), fw.view().without_baselines()] {
+    var walk = Span.new(view, view.advance(view.beginning(), :version(first)), last)
+    expect events_in(edit walk, filter) == expected.sorted_by(event => event.stamp.version)
   }
 }

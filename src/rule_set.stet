@@ -31,6 +31,15 @@ pub fn empty() -> RuleSet {
   RuleSet {}
 }
 
+// The rule from an earlier version that the change edits, moves or deletes.
+pub fn Change.subject(self) -> Id? {
+  if self is :update(:published(id), _) | :move(:published(id), _) | :delete(:published(id)) {
+    id
+  } else {
+    none
+  }
+}
+
 pub fn RuleSet.find(self, id: Id) -> Size? { @entries.find_where(entry => entry.id == id) }
 
 // The index of the rule that decides what happens to the packet.

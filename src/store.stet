@@ -628,6 +628,8 @@ pub fn View.latest_version(self) -> Version { @head.latest.stamp.version }
 
 pub fn View.whole_log(self) -> LogReader { @log_from(origin(@head.store())) }
 
+pub fn View.log_after(self, replay: Replay) -> LogReader { @log_from(replay.mark()) }
+
 fn View.log_from(self, start: Mark) -> LogReader {
   LogReader { file: io.open(@store.log_path()), read: start, end: @head.latest }
 }

@@ -1,0 +1,133 @@
+// The queries about a span of time, through the real main.
+import server/scenarios { CommandResult, move_clock, run_command, wait }
+import ./commands { failure, lines, ok }
+import ./main
+
+const low_half = "block from 10.6.0.0/17 to any port any"
+const high_half = "block from 10.6.128.0/17 to any port any"
+const high_web = "block from 10.6.128.0/17 to any port 80"
+const site_ssh = "allow from 10.6.0.0/16 to any port 22"
+const ssh = "allow from 10.0.0.0/8 to any port 22"
+const telnet = "allow from 10.0.0.0/8 to any port 22-23"
+const rest = "block from any to any port any"
+
+// Runs a test on six versions, in which a hole was opened at v2 and closed at v4.
+fn with_incident(scene: fn()) {
+  scenarios.run(main.main, autostart: false, () => {
+    expect run_command("fw init") == CommandResult {}
+    _ = ok(
+      lines([
+        "insert {low_half}; insert {high_half}; insert {site_ssh}; insert {ssh}; insert block",
+        "publish",
+        "edit r2 port 80; publish",
+        "move r3 first; publish",
+        "move r3 after r2; edit r2 port any; publish",
+        "insert allow port 23 first; delete new1; delete r5; publish",
+        "edit r4 port 22-23; move r4 first; publish",
+      ]),
+      "--baseline-every 3",
+    )
+    scene()
+  })
+}
+
+// Adds v7 to v9, whose first three rules cover every packet at v7, but not at v8 or v9.
+fn publish_both_families() {
+  _ = ok(lines([
+    "insert block from 0.0.0.0/0 port 0-1023 first; insert block from ::/0 port 0-1023 after new1",
+    "insert block port 1024-65535 after new2; insert allow after new3; publish",
+    "edit r9 port 1025-65535; publish",
+    "edit r9 port 1024-65535; edit r8 from ::/1; publish",
+  ]))
+}
+
+fn time_of(version: Int) -> Text {
+  ok("versions").lines()[version - 1].words().get(1) else panic("no time")
+}
+
+test "changes lists what each publication did, by version and then by id" with scenarios {
+  with_incident(() => {
+    expect ok("changes v1 latest brief", each("", "--from-beginning")) == lines([
+      "v1 to v6: 8 differences",
+      "v2 edited r2 at 2: {high_half} => {high_web}",
+      "v3 moved r3 from 3 to 1: {site_ssh}",
+      "v4 edited r2 at 2: {high_web} => {high_half}",
+      "v4 moved r3 from 1 to 3: {site_ssh}",
+      "v5 deleted r5 at 5: {rest}",
+      "v5 inserted and deleted r6",
+      "v6 moved r4 from 4 to 1: {telnet}",
+      "v6 edited r4 at 1: {ssh} => {telnet}",
+    ])
+    expect ok("changes v3 v3") == "v3 to v3: 0 differences\n"
+    expect ok("changes {time_of(2)} {time_of(3)}")
+      == lines(["v2 to v3: 1 difference", "v3 {time_of(3)} moved r3 from 3 to 1: {site_ssh}"])
+  })
+}
+
+test "changes keeps a rule that passes the filter just before or just after" with scenarios {
+  with_incident(() => {
+    expect ok("changes v0 v6 where port 23 brief") == lines([
+      "v0 to v6: 8 differences",
+      "v1 inserted r1 at 1: {low_half}",
+      "v1 inserted r2 at 2: {high_half}",
+      "v1 inserted r5 at 5: {rest}",
+      "v2 edited r2 at 2: {high_half} => {high_web}",
+      "v4 edited r2 at 2: {high_web} => {high_half}",
+      "v5 deleted r5 at 5: {rest}",
+      "v6 moved r4 from 4 to 1: {telnet}",
+      "v6 edited r4 at 1: {ssh} => {telnet}",
+    ])
+    expect ok("changes v3 v4 where allow brief")
+      == lines(["v3 to v4: 1 difference", "v4 moved r3 from 1 to 3: {site_ssh}"])
+    expect ok("changes v4 v5 where from any brief")
+      == lines(["v4 to v5: 1 difference", "v5 deleted r5 at 5: {rest}"])
+
+    publish_both_families()
+    high = "block from any to any port 1024-65535"
+    higher = "block from any to any port 1025-65535"
+    expect ok("changes v6 v9 where block port 1024 brief; changes v8 v9 where port 22 brief")
+      == lines([
+        "v6 to v9: 3 differences",
+        "v7 inserted r9 at 3: {high}",
+        "v8 edited r9 at 3: {high} => {higher}",
+        "v9 edited r9 at 3: {higher} => {high}",
+        "v8 to v9: 1 difference",
+        "v9 edited r8 at 2: block from ::/0 to any port 0-1023 => block from ::/1 to any port 0-1023",
+      ])
+  })
+}
+
+test "a span has to go forward, between versions that are published" with scenarios {
+  with_incident(() => {
+    query = "changes"
+    expect run_command("fw {query} v3 v2")
+      == failure(1, "the span is backwards: v3 is later than v2")
+    expect run_command("fw {query} latest {time_of(5)}")
+      == failure(1, "the span is backwards: v6 is later than v5")
+    expect run_command("fw {query} v1 v10") == failure(1, "v10 hasn't been published")
+    expect run_command("fw {query} v10 v1") == failure(1, "v10 hasn't been published")
+    expect ok("{query} 2999-01-01T00:00:00Z {time_of(6)}") == ok("{query} v6 v6")
+    expect ok("delete r1; {query} v5 latest; discard") == ok("{query} v5 v6")
+  })
+}
+
+test "a span's times get the same clock warnings as a comparison's" with scenarios {
+  with_incident(() => {
+    move_clock(8760h)
+    _ = ok("delete r1; publish")
+    move_clock(-8760h)
+    wait(1m)
+    expect run_command("fw 'delete r2; publish'").exit_code == 0
+    wait(1m)
+    now = "{Clock.now()}"
+
+    query = "changes"
+    options = each("", "--from-beginning")
+    for (ends, count) in [("WHEN latest", 1), ("v2 WHEN", 1), ("WHEN WHEN", 2)] {
+      stderr = run_command("fw compare {ends.replace("WHEN", now)}").stderr
+      expect stderr.count("v8 is left out") == count
+      expect run_command("fw {options} {query} {ends.replace("WHEN", now)}")
+        == CommandResult { stdout: ok("{query} {ends.replace("WHEN", "v6")}"), stderr }
+    }
+  })
+}
