@@ -1,0 +1,139 @@
+// Traffic as geometry. A packet is a point with three coordinates, and a rule covers a rectangular
+// region, so a rule is hidden just when the regions before it leave no gap in its own.
+
+pub type Point = [i128; 3]
+type Axis = Int where 0 <= it <= 2
+
+// The points from `low` to `high` on each axis, with both ends.
+pub data Region { low: Point, high: Point }
+  where low[0] <= high[0] and low[1] <= high[1] and low[2] <= high[2]
+
+pub fn Region.has(self, point: Point) -> Bool {
+  @low[0] <= point[0] <= @high[0]
+    and @low[1] <= point[1] <= @high[1]
+    and @low[2] <= point[2] <= @high[2]
+}
+
+pub fn Region.contains(self, other: Region) -> Bool {
+  @spans(other, 0) and @spans(other, 1) and @spans(other, 2)
+}
+
+pub fn Region.overlaps(self, other: Region) -> Bool {
+  @meets(other, 0) and @meets(other, 1) and @meets(other, 2)
+}
+
+fn Region.spans(self, other: Region, axis: Axis) -> Bool {
+  @low[axis] <= other.low[axis] and other.high[axis] <= @high[axis]
+}
+
+fn Region.meets(self, other: Region, axis: Axis) -> Bool {
+  @low[axis] <= other.high[axis] and other.low[axis] <= @high[axis]
+}
+
+// Whether it's a slab across the other region: one that spans it on both of the other axes.
+fn Region.is_slab(self, other: Region, axis: Axis) -> Bool {
+  (axis == 0 or @spans(other, 0))
+    and (axis == 1 or @spans(other, 1))
+    and (axis == 2 or @spans(other, 2))
+}
+
+pub fn Region.intersection(self, other: Region) -> Region? {
+  if not @overlaps(other) { return none }
+  Region {
+    low: [max(@low[0], other.low[0]), max(@low[1], other.low[1]), max(@low[2], other.low[2])],
+    high: [
+      min(@high[0], other.high[0]),
+      min(@high[1], other.high[1]),
+      min(@high[2], other.high[2]),
+    ],
+  }
+}
+
+// Finds a point of the region that none of the covers has.
+//
+// Slabs are skipped without branching, since thousands of them on each axis would make billions of
+// cells. Whatever else is in the way is divided between two halves of the region.
+pub fn Region.find_gap(self, covers: [Region]) -> Point? {
+  var near = List<Region>()
+  for cover in covers {
+    if not cover.overlaps(self) { continue }
+    if cover.contains(self) { return none }
+    near.push(cover)
+  }
+
+  var rest = self
+  for axis in 0..3 { rest = try rest.past_slabs(axis, near) }
+
+  // The middle comes first, as new rules often take the lowest addresses that are free, and a gap
+  // that stays open needn't be looked for again.
+  for point in [rest.middle(), rest.low] {
+    if not near.any(cover => cover.has(point)) { return point }
+  }
+
+  (axis, at) = rest.best_cut(near) else return rest.find_gap(near)
+  rest.below(axis, at).find_gap(near) else rest.starting_at(axis, at).find_gap(near)
+}
+
+// What's left of the region from the first place on the axis that no slab covers.
+fn Region.past_slabs(self, axis: Axis, covers: [Region]) -> Region? {
+  var slabs = List<(i128, i128)>()
+  for cover in covers {
+    if cover.is_slab(self, axis) { slabs.push((cover.low[axis], cover.high[axis])) }
+  }
+
+  slabs.sort_by(slab => slab.0)
+  var start = @low[axis]
+  for (low, high) in slabs {
+    if low > start { break }
+    if high >= @high[axis] { return none }
+    start = max(start, high + 1)
+  }
+
+  @starting_at(axis, start)
+}
+
+// A median is taken from about this many edges, which is much quicker than sorting them all.
+const sample_size = 15
+
+// A place to divide the region, near the median of the covers' edges on the axis that has the most.
+// It's none if only slabs are left.
+fn Region.best_cut(self, covers: [Region]) -> (Axis, i128)? {
+  var edges: [List<i128>; 3] = [[], [], []]
+  for cover in covers {
+    if not cover.overlaps(self)
+        or cover.is_slab(self, 0)
+        or cover.is_slab(self, 1)
+        or cover.is_slab(self, 2) {
+      continue
+    }
+
+    for axis in 0..3 {
+      if cover.low[axis] > @low[axis] { edges[axis].push(cover.low[axis]) }
+      if cover.high[axis] < @high[axis] { edges[axis].push(cover.high[axis] + 1) }
+    }
+  }
+
+  axis = try edges.find_max_by(found => found.size)
+  count = min(edges[axis].size, sample_size)
+  sample = List.filled_by(count, i => edges[axis][i * edges[axis].size / count]).sorted()
+  (axis, try sample.get(count / 2))
+}
+
+fn Region.below(self, axis: Axis, at: i128) -> Region {
+  var high = @high
+  high[axis] = at - 1
+  Region { low: @low, high }
+}
+
+fn Region.starting_at(self, axis: Axis, at: i128) -> Region {
+  var low = @low
+  low[axis] = at
+  Region { low, high: @high }
+}
+
+fn Region.middle(self) -> Point {
+  [midpoint(@low[0], @high[0]), midpoint(@low[1], @high[1]), midpoint(@low[2], @high[2])]
+}
+
+// The ends may be further apart than an i128 can hold.
+fn midpoint(low: i128, high: i128) -> i128 { low + (high / 2 - low / 2) }
