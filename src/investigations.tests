@@ -45,6 +45,82 @@ fn time_of(version: Int) -> Text {
   ok("versions").lines()[version - 1].words().get(1) else panic("no time")
 }
 
+test "an audit shows when a hole was open, and not the rules that others hide" with scenarios {
+  with_incident(() => {
+    options = each("", "--from-beginning")
+    expect ok("audit v1 v5 where allow from 10.6.0.0/16 port 22 brief", options)
+      == lines(["v1 to v5: 1 stretch", "v2-v3 r3 {site_ssh}"])
+    expect ok("audit v4 v5 where allow from 10.6.0.0/16 brief", options)
+      == "v4 to v5: 0 stretches\n"
+    expect ok("audit v1 latest where allow port 22 brief", options) == lines([
+      "v1 to v6: 4 stretches",
+      "v1-v5 r4 {ssh}",
+      "v2-v3 r3 {site_ssh}",
+      "v5-v6 no rule matches",
+      "v6-v6 r4 {telnet}",
+    ])
+    expect ok("audit 2001-01-01T00:00:00Z 2999-01-01T00:00:00Z brief", options) == lines([
+      "v0 to v6: 10 stretches",
+      "v0-v0 no rule matches",
+      "v1-v6 r1 {low_half}",
+      "v1-v1 r2 {high_half}",
+      "v1-v5 r4 {ssh}",
+      "v1-v4 r5 {rest}",
+      "v2-v3 r2 {high_web}",
+      "v2-v3 r3 {site_ssh}",
+      "v4-v6 r2 {high_half}",
+      "v5-v6 no rule matches",
+      "v6-v6 r4 {telnet}",
+    ])
+  })
+}
+
+test "a stretch has its times, except at the span's own ends" with scenarios {
+  with_incident(() => {
+    packet = "from 10.6.200.1 to 192.0.2.1 port 22"
+    expect ok("audit v1 v6 where {packet}") == lines([
+      "v1 to v6: 4 stretches",
+      "v1-v1 - {time_of(2)} r2 {high_half}",
+      "v2-v3 {time_of(2)} {time_of(4)} r3 {site_ssh}",
+      "v4-v5 {time_of(4)} {time_of(6)} r2 {high_half}",
+      "v6-v6 {time_of(6)} - r4 {telnet}",
+    ])
+    expect ok("audit v1 v6 where {packet} brief") == lines([
+      "v1 to v6: 4 stretches",
+      "v1-v1 r2 {high_half}",
+      "v2-v3 r3 {site_ssh}",
+      "v4-v5 r2 {high_half}",
+      "v6-v6 r4 {telnet}",
+    ])
+    expect ok("audit v2 v2 where from 10.6.0.0/16 port 22")
+      == lines(["v2 to v2: 2 stretches", "v2-v2 - - r1 {low_half}", "v2-v2 - - r3 {site_ssh}"])
+    expect ok("audit v0 v0") == lines(["v0 to v0: 1 stretch", "v0-v0 - - no rule matches"])
+  })
+}
+
+test "an audit is exact across IPv4 and IPv6" with scenarios {
+  with_incident(() => {
+    publish_both_families()
+    open = "r10 allow from any to any port any"
+    expect ok("audit v7 v9 brief") == lines([
+      "v7 to v9: 7 stretches",
+      "v7-v9 r7 block from 0.0.0.0/0 to any port 0-1023",
+      "v7-v8 r8 block from ::/0 to any port 0-1023",
+      "v7-v7 r9 block from any to any port 1024-65535",
+      "v8-v8 r9 block from any to any port 1025-65535",
+      "v8-v9 {open}",
+      "v9-v9 r8 block from ::/1 to any port 0-1023",
+      "v9-v9 r9 block from any to any port 1024-65535",
+    ])
+    expect ok("audit v7 v9 where allow from ::ffff:10.0.0.0/104 brief")
+      == lines(["v7 to v9: 1 stretch", "v8-v8 {open}"])
+    expect ok("audit v7 v9 where allow from 2001:db8::/32 port 0-1023 brief")
+      == "v7 to v9: 0 stretches\n"
+    expect ok("delete r10; audit latest latest where allow brief; discard")
+      == lines(["v9 to v9: 1 stretch", "v9-v9 {open}"])
+  })
+}
+
 test "changes lists what each publication did, by version and then by id" with scenarios {
   with_incident(() => {
     expect ok("changes v1 latest brief", each("", "--from-beginning")) == lines([
@@ -99,7 +175,7 @@ test "changes keeps a rule that passes the filter just before or just after" wit
 
 test "a span has to go forward, between versions that are published" with scenarios {
   with_incident(() => {
-    query = "changes"
+    query = each("audit", "changes")
     expect run_command("fw {query} v3 v2")
       == failure(1, "the span is backwards: v3 is later than v2")
     expect run_command("fw {query} latest {time_of(5)}")
@@ -121,7 +197,7 @@ test "a span's times get the same clock warnings as a comparison's" with scenari
     wait(1m)
     now = "{Clock.now()}"
 
-    query = "changes"
+    query = each("audit", "changes")
     options = each("", "--from-beginning")
     for (ends, count) in [("WHEN latest", 1), ("v2 WHEN", 1), ("WHEN WHEN", 2)] {
       stderr = run_command("fw compare {ends.replace("WHEN", now)}").stderr

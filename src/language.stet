@@ -12,6 +12,7 @@ pub type Query =
   | first_match(AsOf, Packet)
   | compare(AsOf, AsOf)
   | history(Id)
+  | audit(Inquiry)
   | changes(Inquiry)
   | versions
   | verify
@@ -61,6 +62,7 @@ fn Parser.statement(edit self) -> Statement {
     return :query(:history(@value("a rule, such as r7", parse_id)))
   }
 
+  if @accept("audit") { return :query(:audit(@inquiry())) }
   if @accept("changes") { return :query(:changes(@inquiry())) }
   if @accept("versions") { return :query(:versions) }
   if @accept("verify") { return :query(:verify) }

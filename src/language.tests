@@ -36,6 +36,7 @@ test "a query's version or time" {
 
 test "a span's filter comes before `brief`" {
   whole = Inquiry { first: :version(1), last: :latest, filter: Parts {}, is_brief: false }
+  expect parse("audit v1 latest") == :query(:audit(whole))
   expect parse("changes v1 latest") == :query(:changes(whole))
   expect parse("changes v1 latest where port 22 brief")
     == :query(:changes(Inquiry { ..whole, filter: Parts { ports: ssh }, is_brief: true }))

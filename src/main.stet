@@ -22,6 +22,7 @@ import ./store { Store }
 //   match [at WHEN] from ADDRESS to ADDRESS port N
 //   compare WHEN WHEN
 //   trace ID
+//   audit WHEN WHEN [where PARTS] [brief]
 //   changes WHEN WHEN [where PARTS] [brief]
 //   versions
 //   verify                        check every baseline against a replay from the beginning

@@ -1,4 +1,5 @@
 // Answers queries, as the text that's printed.
+import ./audit
 import ./difference
 import ./history { AsOf, Snapshot, Stamp }
 import ./language { Inquiry, Query }
@@ -15,6 +16,7 @@ pub fn answer(view: View, query: Query) -> Text {
     :first_match(as_of, packet) => first_match(load(view, as_of), packet)
     :compare(before, after) => compare(load(view, before), load(view, after))
     :history(id) => trace_rule(view, id)
+    :audit(inquiry) => list_stretches(view, inquiry)
     :changes(inquiry) => list_changes(view, inquiry)
     :versions => versions(view)
     :verify => verify(view)
@@ -77,6 +79,32 @@ fn trace_rule(view: View, id: Id) -> Text {
   var text = ""
   for event in rule_history.events(view, id) { text.add("{event.stamp} {event.outcome()}\n") }
   text
+}
+
+fn list_stretches(view: View, inquiry: Inquiry) -> Text {
+  var walk = load_span(view, inquiry)
+  stretches = audit.stretches(edit walk, inquiry.filter)
+  var text = "{walk}: {stretches.size.with_noun("stretch", "stretches")}\n"
+  for stretch in stretches {
+    text.add("v{stretch.first}-v{stretch.last} ")
+    if not inquiry.is_brief {
+      text.add("{time_or_dash(stretch.start)} {time_or_dash(stretch.end)} ")
+    }
+
+    text.add(
+      if stretch.decider is some(entry) {
+        "r{entry.id} {entry.rule}\n"
+      } else {
+        "no rule matches\n"
+      }
+    )
+  }
+
+  text
+}
+
+fn time_or_dash(time: Moment?) -> Text {
+  if time is some(known) { "{known}" } else { "-" }
 }
 
 fn list_changes(view: View, inquiry: Inquiry) -> Text {

@@ -1,8 +1,9 @@
 // One firewall rule: what it covers, and how it's written.
-part rule_spec
+part rule_region, rule_spec
 
 import addr { Addr }
 import bytes { Bytes }
+import ./region { Region }
 
 pub type Action = allow | block
 

@@ -1,4 +1,5 @@
 fn addresses(word: Str) -> Addresses { parse_addresses(word) else panic("bad addresses") }
+fn region_from(word: Str) -> Region { Parts { source: addresses(word) }.region() }
 fn ports(word: Str) -> Ports { parse_ports(word) else panic("bad ports") }
 
 test "addresses are written as they're read" {
@@ -79,4 +80,25 @@ test "a rule matches a packet up to the edges of its networks and ports" {
 
 test "a rule for any address and port matches every packet" (packet: Packet) {
   expect Rule { action: :block }.matches(packet)
+}
+
+test "the addresses in the mapped form are no part of an IPv6 network's region" {
+  expect region_from("::fffe:0:0/95") == region_from("::fffe:0:0/96")
+  expect not region_from("::/0").overlaps(region_from("0.0.0.0/0"))
+  expect region_from("any").find_gap([region_from("::/0"), region_from("0.0.0.0/0")]) is none
+}
+
+test "a network's region is just those of its two halves" {
+  (whole, low, high) = each(
+    ("0.0.0.0/0", "0.0.0.0/1", "128.0.0.0/1"),
+    ("255.255.255.254/31", "255.255.255.254", "255.255.255.255"),
+    ("::/0", "::/1", "8000::/1"),
+    ("::/63", "::/64", "0:0:0:1::/64"),
+    ("::/79", "::/80", "::1:0:0:0/80"),
+    ("::/127", "::", "::1"),
+    ("::fffc:0:0/94", "::fffc:0:0/95", "::fffe:0:0/96"),
+  )
+  expect not region_from(low).overlaps(region_from(high))
+  expect region_from(whole).find_gap([region_from(low)]) is some(gap) and region_from(high).has(gap)
+  expect region_from(whole).find_gap([region_from(low), region_from(high)]) is none
 }
