@@ -1,5 +1,6 @@
 // Which rules decided some traffic, and in which versions.
 import ./history { Version }
+import ./layers { Layers }
 import ./region { Region }
 import ./rule { Parts }
 import ./rule_set { Entry, Id, RuleSet }
@@ -18,10 +19,11 @@ pub data Stretch {
 // Walks to the span's end. The stretches are in the order that they began in.
 pub fn stretches(edit walk: Span, filter: Parts) -> List<Stretch> {
   var found = List<Stretch>(), newest = Map<Id?, Size>(), times = List<Moment>()
+  var layers = Layers.new(), changed = Set<Id>()
   loop {
     stamp = walk.snapshot().stamp
     times.push(stamp.time)
-    for decider in deciders(walk.snapshot().rules, filter.region()) {
+    for decider in deciders(walk.snapshot().rules, filter, edit layers, changed) {
       if decider is some(entry) and (filter.action else entry.rule.action) != entry.rule.action {
         continue
       }
@@ -37,7 +39,8 @@ pub fn stretches(edit walk: Span, filter: Parts) -> List<Stretch> {
       }
     }
 
-    if walk.upcoming() is none { break }
+    publication = walk.upcoming() else break
+    changed = walk.snapshot().rules.ids_in(publication.changes)
     walk.step()
   }
 
@@ -46,14 +49,27 @@ pub fn stretches(edit walk: Span, filter: Parts) -> List<Stretch> {
 }
 
 // The rules that are the first match for some of the traffic, and then none if some is unmatched.
-fn deciders(rules: RuleSet, traffic: Region) -> List<Entry?> {
-  var found = List<Entry?>(), covers = List<Region>()
+// `layers` is kept from one version to the next. To save time, `changed` names the rules that were
+// inserted, edited or moved in between.
+fn deciders(rules: RuleSet, filter: Parts, edit layers: Layers, changed: Set<Id>) -> List<Entry?> {
+  traffic = filter.region()
+  var owners = List<Entry?>(), regions = List<Region>(), is_changed = List<Bool>()
   for entry in rules.entries {
-    covered = entry.rule.region().intersection(traffic) else continue
-    if covered.find_gap(covers) is not none { found.push(entry) }
-    covers.push(covered)
+    regions.push(entry.rule.region().intersection(traffic) else continue)
+    owners.push(entry)
+    is_changed.push(changed.has(entry.id))
   }
 
-  if traffic.find_gap(covers) is not none { found.push(none) }
+  // Unmatched packets fall through to a last layer, which has all of the traffic.
+  regions.push(traffic)
+  owners.push(none)
+  is_changed.push(false)
+
+  layers.update(regions, is_changed)
+  var found = List<Entry?>()
+  for index, owner in owners {
+    if layers.shows(index) { found.push(owner) }
+  }
+
   found
 }

@@ -42,13 +42,11 @@ pub fn events_in(edit walk: Span, filter: Parts) -> List<Event> {
   var found = List<Event>()
   while walk.upcoming() is some(publication) {
     changes = publication.changes
-    var ids = Set.of(changes.filter_map(change => change.subject()))
+    ids = walk.snapshot().rules.ids_in(changes)
     moved =
       Set.of(changes.filter(change => change is :move(_, _)).filter_map(move => move.subject()))
-    first_new = walk.snapshot().rules.next_id
     before = standings(walk.snapshot().rules, ids)
     walk.step()
-    for id in first_new..walk.snapshot().rules.next_id { ids.add(id) }
     after = standings(walk.snapshot().rules, ids)
 
     for id in ids.keys().sorted() {

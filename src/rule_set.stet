@@ -40,6 +40,13 @@ pub fn Change.subject(self) -> Id? {
   }
 }
 
+// The rules that the change set would insert, edit, move or delete.
+pub fn RuleSet.ids_in(self, changes: [Change]) -> Set<Id> {
+  var ids = Set.of(changes.filter_map(change => change.subject()))
+  for nth in 0..changes.count(change => change is :insert(_, _)) { ids.add(@next_id + nth) }
+  ids
+}
+
 pub fn RuleSet.find(self, id: Id) -> Size? { @entries.find_where(entry => entry.id == id) }
 
 // The index of the rule that decides what happens to the packet.
