@@ -55,6 +55,7 @@ pub fn Region.intersection(self, other: Region) -> Region? {
 // cells. Whatever else is in the way is divided between two halves of the region.
 pub fn Region.find_gap(self, covers: [Region]) -> Point? {
   var near = List<Region>()
+  near.reserve(covers.size)
   for cover in covers {
     if not cover.overlaps(self) { continue }
     if cover.contains(self) { return none }
@@ -70,7 +71,8 @@ pub fn Region.find_gap(self, covers: [Region]) -> Point? {
     if not near.any(cover => cover.has(point)) { return point }
   }
 
-  (axis, at) = rest.best_cut(near) else return rest.find_gap(near)
+  cut = rest.best_cut(near, near.size / sample_size + 1) else rest.best_cut(near, 1)
+  (axis, at) = cut else return rest.find_gap(near)
   rest.below(axis, at).find_gap(near) else rest.starting_at(axis, at).find_gap(near)
 }
 
@@ -92,31 +94,30 @@ fn Region.past_slabs(self, axis: Axis, covers: [Region]) -> Region? {
   @starting_at(axis, start)
 }
 
-// A median is taken from about this many edges, which is much quicker than sorting them all.
-const sample_size = 15
+// A cut is chosen by about this many covers, which is much quicker than looking at them all.
+const sample_size = 16
 
-// A place to divide the region, near the median of the covers' edges on the axis that has the most.
-// It's none if only slabs are left.
-fn Region.best_cut(self, covers: [Region]) -> (Axis, i128)? {
+// A place to divide the region: the median of the covers' edges, on the axis that has the fewest,
+// where cuts soonest turn covers into slabs. It looks at one cover in every `stride`, and is none
+// if those are all slabs or out of the way.
+fn Region.best_cut(self, covers: [Region], stride: Int) -> (Axis, i128)? {
   var edges: [List<i128>; 3] = [[], [], []]
-  for cover in covers {
-    if not cover.overlaps(self)
-        or cover.is_slab(self, 0)
-        or cover.is_slab(self, 1)
-        or cover.is_slab(self, 2) {
-      continue
-    }
-
+  for index in 0..covers.size by stride {
+    cover = covers[index]
+    if not cover.overlaps(self) or [0, 1, 2].any(axis => cover.is_slab(self, axis)) { continue }
     for axis in 0..3 {
       if cover.low[axis] > @low[axis] { edges[axis].push(cover.low[axis]) }
       if cover.high[axis] < @high[axis] { edges[axis].push(cover.high[axis] + 1) }
     }
   }
 
-  axis = try edges.find_max_by(found => found.size)
-  count = min(edges[axis].size, sample_size)
-  sample = List.filled_by(count, i => edges[axis][i * edges[axis].size / count]).sorted()
-  (axis, try sample.get(count / 2))
+  for edit found in edges {
+    found.sort()
+    found.dedup()
+  }
+
+  axis = try edges.find_min_by(found => (found.is_empty(), found.size))
+  (axis, try edges[axis].get(edges[axis].size / 2))
 }
 
 fn Region.below(self, axis: Axis, at: i128) -> Region {
