@@ -4,15 +4,19 @@ import ./region { Point, Region }
 
 pub type Layers { pub readonly regions: List<Region> = [], shades: List<Shade> = [] }
 
-// How the layers above a region cover it. `sample` is a point of the region that none of them has,
-// if there is one. `over_sample` counts those that have it, and `over_all` those that contain the
-// whole region. So a broad rule can come and go without a search in each layer below it.
-data Shade { sample: Point, over_sample: Int, over_all: Int }
+// How the layers above a region cover it. With this, a rule can come and go without a search in
+// each layer below it.
+data Shade {
+  sample: Point,     // a point of the region that none of them has, if there is one
+  gaps: Region,      // where all such points lie
+  over_sample: Int,  // how many of them have the sample
+  over_all: Int,     // how many of them contain the whole region
+}
 
 pub fn Layers.new() -> Layers { Layers {} }
 
 // Whether the layer has a point that no layer above it has.
-pub fn Layers.shows(self, index: Size) -> Bool { @shades[index].over_sample == 0 }
+pub fn Layers.shows(self, index: Size) -> Bool { @shades[index].shows() }
 
 // Makes `next` the layers. `is_changed` only affects the speed: it's quickest if the regions that
 // it leaves unmarked are layers already, in the same order.
@@ -41,45 +45,69 @@ fn Layers.insert(edit self, at: Size, added: Region) {
   @shades.insert(at, Shade.new(added, @regions[..at]))
   @regions.insert(at, added)
   for index in at + 1..@regions.size {
-    region = @regions[index]
-    if not added.overlaps(region) { continue }
-    edit shade = @shades[index]
-    did_show = shade.over_sample == 0
-    shade.count(region, added, 1)
-    if did_show and shade.needs_search() and region.find_gap(@regions[..index]) is some(gap) {
-      shade = Shade { sample: gap, over_sample: 0, over_all: 0 }
-    }
+    @shades[index].add(@regions[index], added, @regions[..index])
   }
 }
 
 fn Layers.remove(edit self, at: Size) {
-  // A layer can come to show only where the removed one did, so only the layers there are searched.
-  var may_be_open = @shades.remove(at).over_sample == 0
   removed = @regions.remove(at)
-  var near = @regions[..at].filter(region => region.overlaps(removed))
-  for index in at..@regions.size {
-    region = @regions[index]
-    shared = region.intersection(removed) else continue
-    edit shade = @shades[index]
-    shade.count(region, removed, -1)
-    if may_be_open and shade.needs_search() and shared.find_gap(near) is some(gap) {
-      shade = Shade { sample: gap, over_sample: 0, over_all: 0 }
-    }
+  shade = @shades.remove(at)
+  var hole = Hole {
+    region: removed,
+    covers: @regions[..at].filter(region => region.overlaps(removed)),
+    gap: if shade.shows() { shade.sample } else { none },
+  }
 
-    near.push(region)
-    if region.contains(removed) { may_be_open = false }
+  for index in at..@regions.size {
+    @shades[index].remove(@regions[index], hole)
+    hole.add(@regions[index])
   }
 }
 
-fn Shade.new(region: Region, above: [Region]) -> Shade {
-  if region.find_gap(above) is some(gap) {
-    return Shade { sample: gap, over_sample: 0, over_all: 0 }
-  }
+// Where a layer was removed. `covers` are the layers that overlap it, down to some depth, and `gap`
+// is a point of it that they leave open.
+data Hole { region: Region, covers: List<Region>, gap: Point? }
 
+fn Hole.add(edit self, cover: Region) {
+  gap = @gap else return
+  if cover.overlaps(@region) { @covers.push(cover) }
+  if cover.has(gap) { @gap = @region.find_gap(@covers) }
+}
+
+fn Shade.new(region: Region, above: [Region]) -> Shade {
+  if region.find_gap(above) is some(gap) { return Shade.showing(gap, region) }
   Shade {
     sample: region.low,
+    gaps: region,
     over_sample: above.count(cover => cover.has(region.low)),
     over_all: above.count(cover => cover.contains(region)),
+  }
+}
+
+fn Shade.showing(sample: Point, gaps: Region) -> Shade {
+  Shade { sample, gaps, over_sample: 0, over_all: 0 }
+}
+
+fn Shade.shows(self) -> Bool { @over_sample == 0 }
+
+// Allows for a new layer above the region. `above` includes it.
+fn Shade.add(edit self, region: Region, added: Region, above: [Region]) {
+  if not added.overlaps(region) { return }
+  did_show = @shows()
+  @count(region, added, 1)
+  if not did_show or @shows() or added.contains(@gaps) { return }
+  if @gaps.find_gap(above) is some(gap) { self = Shade.showing(gap, @gaps) }
+}
+
+// Allows for a layer that has gone from above the region. Any new gap is in the hole that it left.
+fn Shade.remove(edit self, region: Region, hole: Hole) {
+  shared = region.intersection(hole.region) else return
+  did_show = @shows()
+  @count(region, hole.region, -1)
+  if hole.gap is none or @over_all > 0 { return }
+  @gaps = if did_show { region } else { shared }
+  if not @shows() and shared.find_gap(hole.covers) is some(gap) {
+    self = Shade.showing(gap, shared)
   }
 }
 
@@ -88,6 +116,3 @@ fn Shade.count(edit self, region: Region, cover: Region, change: Int) {
   if cover.has(@sample) { @over_sample += change }
   if cover.contains(region) { @over_all += change }
 }
-
-// Whether the counts leave it open if the region shows.
-fn Shade.needs_search(self) -> Bool { @over_sample > 0 and @over_all == 0 }
