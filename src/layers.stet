@@ -1,8 +1,12 @@
 // Regions that are laid one over another, and which of them show from above. Searching for a gap in
 // each one at every version would be too slow, so this keeps what it has found as they change.
-import ./region { Point, Region }
+part layers_spec
+
+import ./region { Point, Region, is_covered }
 
 pub type Layers { pub readonly regions: List<Region> = [], shades: List<Shade> = [] }
+  claim @shades.size == @regions.size
+    and every i in 0..@regions.size { @shades[i].describes(@regions[i], @regions[..i]) }
 
 // How the layers above a region cover it. With this, a rule can come and go without a search in
 // each layer below it.
@@ -16,11 +20,20 @@ data Shade {
 pub fn Layers.new() -> Layers { Layers {} }
 
 // Whether the layer has a point that no layer above it has.
-pub fn Layers.shows(self, index: Size) -> Bool { @shades[index].shows() }
+pub fn Layers.shows(self, index: Size) -> Bool {
+  require index < @regions.size
+  claim result == any point: Point { is_topmost(@regions, index, point) }
+
+  spec sample = @shades[index].sample
+  prove @shades[index].shows() == is_topmost(@regions, index, sample)
+  @shades[index].shows()
+}
 
 // Makes `next` the layers. `is_changed` only affects the speed: it's quickest if the regions that
 // it leaves unmarked are layers already, in the same order.
 pub fn Layers.update(edit self, next: [Region], is_changed: [Bool]) {
+  claim @regions == next
+
   // Insertions come first, so that moving a broad layer doesn't uncover all the others for a
   // moment.
   var at = 0
@@ -35,21 +48,43 @@ pub fn Layers.update(edit self, next: [Region], is_changed: [Bool]) {
   }
 
   for index, region in next {
-    while @regions[index] != region { @remove(index) }
+    invariant index <= @regions.size and @regions[..index] == next[..index]
+
+    while @regions[index] != region {
+      invariant index <= @regions.size and @regions[..index] == next[..index]
+
+      @remove(index)
+    }
   }
 
-  while @regions.size > next.size { @remove(next.size) }
+  while @regions.size > next.size {
+    invariant next.size <= @regions.size and @regions[..next.size] == next
+
+    @remove(next.size)
+  }
 }
 
 fn Layers.insert(edit self, at: Size, added: Region) {
   @shades.insert(at, Shade.new(added, @regions[..at]))
   @regions.insert(at, added)
   for index in at + 1..@regions.size {
+    invariant @shades.size == @regions.size
+    invariant every i in 0..index { @shades[i].describes(@regions[i], @regions[..i]) }
+    invariant every i in index..@regions.size { @shades[i] == (old @shades)[i - 1] }
+
+    spec before = (old @regions)[..index - 1]
+    prove @shades[index].describes(@regions[index], before)
+    prove is_one_more(@regions[..index], before, added) by {
+      inserting_adds_one(@regions[..index], before, at)
+    }
+
     @shades[index].add(@regions[index], added, @regions[..index])
   }
 }
 
 fn Layers.remove(edit self, at: Size) {
+  claim @regions == (old @regions).without(at)
+
   removed = @regions.remove(at)
   shade = @shades.remove(at)
   var hole = Hole {
@@ -59,6 +94,18 @@ fn Layers.remove(edit self, at: Size) {
   }
 
   for index in at..@regions.size {
+    invariant @shades.size == @regions.size
+    invariant every i in 0..index { @shades[i].describes(@regions[i], @regions[..i]) }
+    invariant every i in index..@regions.size { @shades[i] == (old @shades)[i + 1] }
+    invariant hole.region == removed and hole.describes(@regions[..index])
+
+    spec before = (old @regions)[..index + 1]
+    prove @shades[index].describes(@regions[index], before)
+    prove is_one_more(before, @regions[..index], removed) by {
+      inserting_adds_one(before, @regions[..index], at)
+    }
+
+    prove @regions[..index + 1] == @regions[..index] + [@regions[index]]
     @shades[index].remove(@regions[index], hole)
     hole.add(@regions[index])
   }
@@ -69,12 +116,19 @@ fn Layers.remove(edit self, at: Size) {
 data Hole { region: Region, covers: List<Region>, gap: Point? }
 
 fn Hole.add(edit self, cover: Region) {
+  claim @region == old @region
+  claim every above: List<Region> {
+    if (old self).describes(above) { @describes(above + [cover]) }
+  }
+
   gap = @gap else return
   if cover.overlaps(@region) { @covers.push(cover) }
   if cover.has(gap) { @gap = @region.find_gap(@covers) }
 }
 
 fn Shade.new(region: Region, above: [Region]) -> Shade {
+  claim result.describes(region, above)
+
   if region.find_gap(above) is some(gap) { return Shade.showing(gap, region) }
   Shade {
     sample: region.low,
@@ -92,6 +146,12 @@ fn Shade.shows(self) -> Bool { @over_sample == 0 }
 
 // Allows for a new layer above the region. `above` includes it.
 fn Shade.add(edit self, region: Region, added: Region, above: [Region]) {
+  claim every before: List<Region> {
+    if (old self).describes(region, before) and is_one_more(above, before, added) {
+      @describes(region, above)
+    }
+  }
+
   if not added.overlaps(region) { return }
   did_show = @shows()
   @count(region, added, 1)
@@ -101,6 +161,14 @@ fn Shade.add(edit self, region: Region, added: Region, above: [Region]) {
 
 // Allows for a layer that has gone from above the region. Any new gap is in the hole that it left.
 fn Shade.remove(edit self, region: Region, hole: Hole) {
+  claim every before: List<Region>, above: List<Region> {
+    if (old self).describes(region, before)
+        and is_one_more(before, above, hole.region)
+        and hole.describes(above) {
+      @describes(region, above)
+    }
+  }
+
   shared = region.intersection(hole.region) else return
   did_show = @shows()
   @count(region, hole.region, -1)

@@ -38,6 +38,10 @@ fn Region.is_slab(self, other: Region, axis: Axis) -> Bool {
 }
 
 pub fn Region.intersection(self, other: Region) -> Region? {
+  claim every point: Point {
+    (@has(point) and other.has(point)) == (result is some(shared) and shared.has(point))
+  }
+
   if not @overlaps(other) { return none }
   Region {
     low: [max(@low[0], other.low[0]), max(@low[1], other.low[1]), max(@low[2], other.low[2])],
@@ -49,21 +53,50 @@ pub fn Region.intersection(self, other: Region) -> Region? {
   }
 }
 
+pub spec fn is_covered(point: Point, covers: [Region]) -> Bool {
+  any cover in covers { cover.has(point) }
+}
+
+// Whether the covers have all of the region's points from `low` to `high` on the axis.
+spec fn Region.is_covered_along(self, axis: Axis, low: Int, high: Int, covers: [Region]) -> Bool {
+  every point: Point {
+    if @has(point) and low <= point[axis] <= high { is_covered(point, covers) }
+  }
+}
+
 // Finds a point of the region that none of the covers has.
 //
 // Slabs are skipped without branching, since thousands of them on each axis would make billions of
 // cells. Whatever else is in the way is divided between two halves of the region.
 pub fn Region.find_gap(self, covers: [Region]) -> Point? {
+  claim if result is some(gap) { @has(gap) and not is_covered(gap, covers) }
+  claim if result is none {
+    every point: Point {
+      if @has(point) { is_covered(point, covers) }
+    }
+  }
+
   var near = List<Region>()
   near.reserve(covers.size)
-  for cover in covers {
+  for done, cover in covers {
+    invariant every point: Point {
+      if @has(point) { is_covered(point, near) == is_covered(point, covers[..done]) }
+    }
+
     if not cover.overlaps(self) { continue }
     if cover.contains(self) { return none }
     near.push(cover)
   }
 
   var rest = self
-  for axis in 0..3 { rest = try rest.past_slabs(axis, near) }
+  for axis in 0..3 {
+    invariant @contains(rest)
+    invariant every point: Point {
+      if @has(point) { rest.has(point) or is_covered(point, near) }
+    }
+
+    rest = try rest.past_slabs(axis, near)
+  }
 
   // The middle comes first, as new rules often take the lowest addresses that are free, and a gap
   // that stays open needn't be looked for again.
@@ -78,14 +111,26 @@ pub fn Region.find_gap(self, covers: [Region]) -> Point? {
 
 // What's left of the region from the first place on the axis that no slab covers.
 fn Region.past_slabs(self, axis: Axis, covers: [Region]) -> Region? {
+  claim if result is some(rest) { @contains(rest) }
+  claim every point: Point {
+    if @has(point) {
+      (result is some(rest) and rest.has(point)) or is_covered(point, covers)
+    }
+  }
+
   var slabs = List<(i128, i128)>()
   for cover in covers {
+    invariant every slab in slabs { @is_covered_along(axis, slab.0, slab.1, covers) }
+
     if cover.is_slab(self, axis) { slabs.push((cover.low[axis], cover.high[axis])) }
   }
 
   slabs.sort_by(slab => slab.0)
   var start = @low[axis]
   for (low, high) in slabs {
+    invariant @low[axis] <= start <= @high[axis]
+    invariant @is_covered_along(axis, @low[axis], start - 1, covers)
+
     if low > start { break }
     if high >= @high[axis] { return none }
     start = max(start, high + 1)
@@ -101,8 +146,14 @@ const sample_size = 16
 // where cuts soonest turn covers into slabs. It looks at one cover in every `stride`, and is none
 // if those are all slabs or out of the way.
 fn Region.best_cut(self, covers: [Region], stride: Int) -> (Axis, i128)? {
+  claim if result is some((axis, at)) { @low[axis] < at <= @high[axis] }
+
   var edges: [List<i128>; 3] = [[], [], []]
   for index in 0..covers.size by stride {
+    invariant every axis in 0..3 {
+      every at in edges[axis] { @low[axis] < at <= @high[axis] }
+    }
+
     cover = covers[index]
     if not cover.overlaps(self) or [0, 1, 2].any(axis => cover.is_slab(self, axis)) { continue }
     for axis in 0..3 {
