@@ -1,8 +1,8 @@
 // Which rules decided some traffic, and in which versions.
 import ./history { Version }
-import ./layers { Layers }
-import ./region { Region }
-import ./rule { Parts }
+import ./layers { Layers, is_topmost }
+import ./region { Point, Region, is_covered }
+import ./rule { Packet, Parts }
 import ./rule_set { Entry, Id, RuleSet }
 import ./span { Span }
 
@@ -52,9 +52,36 @@ pub fn stretches(edit walk: Span, filter: Parts) -> List<Stretch> {
 // `layers` is kept from one version to the next. To save time, `changed` names the rules that were
 // inserted, edited or moved in between.
 fn deciders(rules: RuleSet, filter: Parts, edit layers: Layers, changed: Set<Id>) -> List<Entry?> {
+  // It agrees with `match`. It misses no rule that decides a packet of the traffic, and names none
+  // that decides no such packet.
+  claim if is_plain(rules, filter) {
+    every packet: Packet {
+      if filter.covers(packet) { result.has(decider_of(rules, packet)) }
+    }
+  }
+
+  claim if is_plain(rules, filter) {
+    every decider in result {
+      any packet: Packet {
+        filter.covers(packet) and decider_of(rules, packet) == decider
+      }
+    }
+  }
+
   traffic = filter.region()
   var owners = List<Entry?>(), regions = List<Region>(), is_changed = List<Bool>()
-  for entry in rules.entries {
+  for done, entry in rules.entries {
+    invariant owners.size == regions.size
+    invariant every region in regions { traffic.contains(region) }
+    invariant every packet: Packet {
+      if is_plain(rules, filter) and filter.covers(packet) {
+        is_covered(packet.point(), regions)
+          == any earlier in rules.entries[..done] { earlier.rule.matches(packet) }
+      }
+    }
+
+    invariant if is_plain(rules, filter) { are_deciders(rules, filter, regions, owners) }
+
     regions.push(entry.rule.region().intersection(traffic) else continue)
     owners.push(entry)
     is_changed.push(changed.has(entry.id))
@@ -65,11 +92,55 @@ fn deciders(rules: RuleSet, filter: Parts, edit layers: Layers, changed: Set<Id>
   owners.push(none)
   is_changed.push(false)
 
+  prove if is_plain(rules, filter) { are_deciders(rules, filter, regions, owners) }
   layers.update(regions, is_changed)
   var found = List<Entry?>()
   for index, owner in owners {
+    invariant every packet: Packet {
+      if is_plain(rules, filter)
+          and filter.covers(packet)
+          and is_covered(packet.point(), regions[..index]) {
+        found.has(decider_of(rules, packet))
+      }
+    }
+
+    invariant if is_plain(rules, filter) {
+      every decider in found {
+        any packet: Packet {
+          filter.covers(packet) and decider_of(rules, packet) == decider
+        }
+      }
+    }
+
+    prove every point: Point {
+      if is_plain(rules, filter) and is_topmost(regions, index, point) {
+        filter.covers(rule.packet_at(point)) and decider_of(rules, rule.packet_at(point)) == owner
+      }
+    }
+
     if layers.shows(index) { found.push(owner) }
   }
 
   found
+}
+
+// What `match` answers.
+spec fn decider_of(rules: RuleSet, packet: Packet) -> Entry? {
+  rules.entries[try rules.first_match(packet)]
+}
+
+// Whether all of the networks are ones that a user can type.
+spec fn is_plain(rules: RuleSet, filter: Parts) -> Bool {
+  filter.is_plain() and every entry in rules.entries { entry.rule.is_plain() }
+}
+
+// Whether each packet of the traffic is decided by the owner of the first region that has it.
+spec fn are_deciders(rules: RuleSet, filter: Parts, regions: [Region], owners: [Entry?]) -> Bool {
+  owners.size == regions.size and every packet: Packet {
+    every index in 0..regions.size {
+      if filter.covers(packet) and is_topmost(regions, index, packet.point()) {
+        decider_of(rules, packet) == owners[index]
+      }
+    }
+  }
 }

@@ -3,7 +3,7 @@ part rule_region, rule_spec
 
 import addr { Addr }
 import bytes { Bytes }
-import ./region { Region }
+import ./region { Point, Region }
 
 pub type Action = allow | block
 

@@ -9,7 +9,7 @@ spec fn Rule.covers(self, packet: Packet) -> Bool {
 }
 
 // Whether the packet is among the traffic that a filter asks about.
-spec fn Parts.covers(self, packet: Packet) -> Bool {
+pub spec fn Parts.covers(self, packet: Packet) -> Bool {
   (if @source is some(source) { source.covers(packet.source) } else { true })
     and (if @destination is some(to) { to.covers(packet.destination) } else { true })
     and (if @ports is some(ports) { ports.covers(packet.port) } else { true })
@@ -32,9 +32,9 @@ spec fn Addresses.is_plain(self) -> Bool {
     and network.first.unmapped() == network.first
 }
 
-spec fn Rule.is_plain(self) -> Bool { @source.is_plain() and @destination.is_plain() }
+pub spec fn Rule.is_plain(self) -> Bool { @source.is_plain() and @destination.is_plain() }
 
-spec fn Parts.is_plain(self) -> Bool {
+pub spec fn Parts.is_plain(self) -> Bool {
   (@source else :anywhere).is_plain() and (@destination else :anywhere).is_plain()
 }
 
