@@ -1,5 +1,7 @@
 // The queries about a span of time, through the real main.
-import server/scenarios { CommandResult, move_clock, run_command, wait }
+import server/scenarios {
+  CommandResult, move_clock, read_file_bytes, run_command, wait, write_file,
+}
 import ./commands { failure, lines, ok }
 import ./main
 
@@ -205,5 +207,17 @@ test "a span's times get the same clock warnings as a comparison's" with scenari
       expect run_command("fw {options} {query} {ends.replace("WHEN", now)}")
         == CommandResult { stdout: ok("{query} {ends.replace("WHEN", "v6")}"), stderr }
     }
+  })
+}
+
+test "damage within a span is reported, though baselines give both of its ends" with scenarios {
+  with_incident(() => {
+    _ = ok("delete r1; publish", "--baseline-every 1")
+    var log = read_file_bytes("fw/log") else panic("no log")
+    log[log.size - 1] ^= 1
+    write_file("fw/log", log)
+    _ = ok("compare v1 v7")
+    expect run_command("fw {each("audit", "changes")} v1 v7")
+      == failure(3, "the log is damaged at v7")
   })
 }

@@ -399,6 +399,8 @@ fn expect_foreign_log(folder: Str) {
     "list at v1",
     "versions",
     "trace r1",
+    "audit v0 latest",
+    "changes v0 latest",
     "verify",
     "insert block; publish",
     "init",

@@ -52,5 +52,7 @@ last = order[-1]
 packet = f"from 10.0.{last >> 8}.{last & 255} to 192.0.2.1 port {ports[last]}"
 assert run("match", packet).splitlines()[1] == expected[PUBLICATIONS + 1][-1]
 assert run("compare v1 latest").count("\ndeleted ") == RULES - len(order)
-for query in ("compare v57 v2", f"trace r{last}", "list at v57 where port 2-999"):
+audit = "audit v57 latest where from 10.0.0.0/20 port 2-9999"
+spans = (audit, "changes v57 latest")
+for query in ("compare v57 v2", f"trace r{last}", "list at v57 where port 2-999", *spans):
     assert run(query) == run("--from-beginning", query), query
