@@ -112,6 +112,7 @@ fn deciders(rules: RuleSet, filter: Parts, edit layers: Layers, changed: Set<Id>
       }
     }
 
+    // Each point of the traffic is a real packet's, so a layer that shows decides one.
     prove every point: Point {
       if is_plain(rules, filter) and is_topmost(regions, index, point) {
         filter.covers(rule.packet_at(point)) and decider_of(rules, rule.packet_at(point)) == owner

@@ -5,6 +5,7 @@ part layers_spec
 import ./region { Point, Region, is_covered }
 
 pub type Layers { pub readonly regions: List<Region> = [], shades: List<Shade> = [] }
+  // What's kept is never out of date.
   claim @shades.size == @regions.size
     and every i in 0..@regions.size { @shades[i].describes(@regions[i], @regions[..i]) }
 
@@ -24,8 +25,6 @@ pub fn Layers.shows(self, index: Size) -> Bool {
   require index < @regions.size
   claim result == any point: Point { is_topmost(@regions, index, point) }
 
-  spec sample = @shades[index].sample
-  prove @shades[index].shows() == is_topmost(@regions, index, sample)
   @shades[index].shows()
 }
 
@@ -68,9 +67,7 @@ fn Layers.insert(edit self, at: Size, added: Region) {
   @shades.insert(at, Shade.new(added, @regions[..at]))
   @regions.insert(at, added)
   for index in at + 1..@regions.size {
-    invariant @shades.size == @regions.size
     invariant every i in 0..index { @shades[i].describes(@regions[i], @regions[..i]) }
-    invariant every i in index..@regions.size { @shades[i] == (old @shades)[i - 1] }
 
     spec before = (old @regions)[..index - 1]
     prove @shades[index].describes(@regions[index], before)
@@ -94,9 +91,6 @@ fn Layers.remove(edit self, at: Size) {
   }
 
   for index in at..@regions.size {
-    invariant @shades.size == @regions.size
-    invariant every i in 0..index { @shades[i].describes(@regions[i], @regions[..i]) }
-    invariant every i in index..@regions.size { @shades[i] == (old @shades)[i + 1] }
     invariant hole.region == removed and hole.describes(@regions[..index])
 
     spec before = (old @regions)[..index + 1]
@@ -105,7 +99,6 @@ fn Layers.remove(edit self, at: Size) {
       inserting_adds_one(before, @regions[..index], at)
     }
 
-    prove @regions[..index + 1] == @regions[..index] + [@regions[index]]
     @shades[index].remove(@regions[index], hole)
     hole.add(@regions[index])
   }

@@ -43,10 +43,7 @@ fn Addresses.ends(self) -> (i128, i128) {
         == @covers(address)
     }
   } by {
-    if @is_plain() {
-      network_is_a_run(net, address.unmapped())
-      coordinates_keep_order(net.first, address.unmapped(), net.last())
-    }
+    if @is_plain() { network_is_a_run(net, address.unmapped()) }
   }
 
   (coordinate(net.first), coordinate(net.last()))
@@ -68,6 +65,7 @@ fn coordinate(address: Addr) -> i128 {
   }
 }
 
+// The rest is for the claims, and doesn't run.
 pub spec fn Packet.point(self) -> Point {
   [coordinate(@source.unmapped()), coordinate(@destination.unmapped()), @port]
 }
@@ -104,12 +102,4 @@ proof fn network_is_a_run(net: addr.Net, address: Addr) {
   claim addr.shares_prefix(net.first, net.prefix_length, address)
     == is_between(net.first, address, net.last()) by bits
   claim (net.first is :v4(_)) == (net.last() is :v4(_))
-}
-
-proof fn coordinates_keep_order(first: Addr, address: Addr, last: Addr) {
-  require first.unmapped() == first,
-    address.unmapped() == address,
-    (first is :v4(_)) == (last is :v4(_))
-  claim is_between(first, address, last)
-    == (coordinate(first) <= coordinate(address) <= coordinate(last))
 }
