@@ -45,6 +45,8 @@ and none of it runs.
 | `match [at WHEN] from ADDRESS to ADDRESS port N` | Finds the first rule that matches a packet |
 | `compare WHEN WHEN` | Lists what was deleted, inserted, moved and edited |
 | `trace ID` | Lists what each publication did to a rule, with its version and time |
+| `audit WHEN WHEN [where PARTS] [brief]` | Lists the rules that decided some traffic, and when |
+| `changes WHEN WHEN [where PARTS] [brief]` | Lists what each publication in a span did |
 | `versions` | Lists the versions, their times and any kept reading of the clock |
 | `verify` | Reads the whole log, and checks each baseline against a replay from the beginning |
 
@@ -60,10 +62,49 @@ so a mistyped line can't lead to a partial change set.
 
 | Exit code | Meaning |
 |-|-|
-| 1 | Refused: a deleted rule, an unknown rule or version, or changes that were left unpublished |
+| 1 | Refused: a deleted rule, an unknown rule or version, a backwards span, or changes left unpublished |
 | 2 | A statement or an option is malformed |
 | 3 | The store is missing or damaged, or can't be read or written |
 | 4 | A publication may have been made, but couldn't be confirmed. Look before you send it again |
+
+## Investigating an incident
+Could anything reach the database network, 10.20.0.0/24? In this store, r1 blocks it and hides r2.
+`compare` shows nothing wrong, but `audit` finds a hole, and `changes` finds what opened and closed it.
+
+    $ rulehist db compare v1 v4
+    v1 to v4: 1 difference
+    inserted r4 at 3: allow from any to any port 443
+    $ rulehist db audit v1 latest where allow to 10.20.0.0/24
+    v1 to v4: 1 stretch
+    v2-v3 2027-01-06T13:28:07.982584Z 2027-01-06T13:28:08.999735Z r2 allow from 10.0.0.0/8 to 10.20.0.0/24 port 5432
+    $ rulehist db changes v1 v4 where to 10.20.0.0/24 port 5432 brief
+    v1 to v4: 2 differences
+    v2 moved r2 from 2 to 1: allow from 10.0.0.0/8 to 10.20.0.0/24 port 5432
+    v4 moved r2 from 1 to 2: allow from 10.0.0.0/8 to 10.20.0.0/24 port 5432
+
+`audit` covers both versions and all between them. A rule *decides* at a version if it's the first
+match for some packet that fits the addresses and ports of PARTS, so one that earlier rules hide,
+singly or together, doesn't. Each line is a *stretch*: a longest run of versions in which one rule
+decides and keeps its contents, or in which `no rule matches` some packet. It has the time of its
+first version and of the one after its last, or `-` at the span's own ends. `allow` or `block` keeps
+just the rules with that action, though the others still hide them, and unmatched packets are always
+shown.
+
+`changes` covers the publications after the first version, up to and including the second. It prints
+the lines of `trace` for every rule, or with PARTS for those that pass the filter of `list` just
+before or just after the publication. In both queries, `brief` leaves out the times.
+
+With 5,000 rules and 2,000 small publications, in made-up histories, all the changes took 0.2 s. An
+audit of one network and port over the whole history took up to 2 s, one of all traffic at one
+version up to 3 s, and one of all traffic over the whole history up to 6 s. These audits are slow:
+- Those whose traffic overlaps very many rules, since the time grows with the square of their number.
+  With 100,000 rules, all traffic at one version took 22 s, and one network and port took 0.4 s.
+- Those where thousands of broad rules are hidden only by thousands of narrow ones together, since
+  each takes a search of its own. That's the 3 s above, and a more tangled set could take longer.
+- Those where many different holes each uncover thousands of rules, even if `allow` or `block` leaves
+  those out. One network and port took 31 s when 1,000 holes each uncovered 2,952 rules.
+
+A narrower network or port range helps with all of them, and a shorter span with the last.
 
 ## When the clock is wrong
 Versions' times only rise. If the clock is behind the latest version, a publication warns, is dated
@@ -71,10 +112,9 @@ just after that version, and keeps the clock's reading. Its line in `versions` t
 ` (clock: TIME)`.
 
 Nobody can tell which reading was wrong, so queries still go by the versions' dates. But when
-`list`, `match` or `compare` is given a time, and leaves out a version whose kept reading is at or
-before it, a warning on standard error names the first such version. A query by version or `latest`
-never gets that warning. The limit is that a wrong clock shows only once a publication finds it
-behind.
+a query is given a time, and that leaves out a version whose kept reading is at or before it, a
+warning on standard error names the first such version. A query by version or `latest` never gets
+that warning. The limit is that a wrong clock shows only once a publication finds it behind.
 
 ## The files
 `log` has every publication, `head` says how much of it is published and which versions kept a
@@ -109,8 +149,8 @@ These are about the calls that finish. It isn't proved that the program never pa
   version always loads, unless a file can't be read. That a missing or unreadable baseline never
   stops it is only tested.
 - That proof supposes that the head and the log are undamaged, and that a baseline with a right
-  checksum holds what was saved there. It stops at the loaded rules. What `list`, `match`, `compare`
-  and `trace` then print is only tested, and so is which versions `trace` loads.
+  checksum holds what was saved there. It stops at the loaded rules. What the queries then print is
+  only tested, and so is which versions `trace`, `audit` and `changes` load.
 - Given an undamaged head, a version that's loaded carries its id, whatever the other files hold,
   and no publication is applied to the rules of another id. That `verify` and `publish` refuse
   another store's log, and that each store gets its own id, is only tested.
@@ -124,6 +164,10 @@ These are about the calls that finish. It isn't proved that the program never pa
   range, and `match` picks the first rule that does. A rule passes a filter just when it has the
   filter's action, if there is one, and some packet fits both. That's for every network that can be
   typed. That a word is read as the network or ports that it spells is only tested.
+- At each version, the rules that an audit finds deciding are just those that `match` gives for some
+  packet of the traffic, and it finds unmatched packets just when there are some. That's for every
+  network that can be typed, and whatever it kept from the versions before. Keeping one action's
+  rules, joining versions into stretches, and their order and times are only tested.
 
 **Changes**
 - `publish` is given just the changes since the last `publish` or `discard`, in order.
@@ -160,7 +204,8 @@ These are about the calls that finish. It isn't proved that the program never pa
 - That damaged files are noticed: changed at random, cut short, or with right checksums and a wrong
   sequence of versions.
 - That traces, the rules that `compare` calls moved, and what `match` and `list where` print, agree
-  with plain models.
+  with plain models. So do an audit's stretches and the lines of `changes`, from a baseline or from
+  the beginning.
 - Reading what an earlier program wrote. The proofs about a store's history suppose that its files
   are in today's format.
 - The query language, comparisons and all else that's printed.
