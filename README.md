@@ -69,7 +69,8 @@ so a mistyped line can't lead to a partial change set.
 
 ## Investigating an incident
 Could anything reach the database network, 10.20.0.0/24? In this store, r1 blocks it and hides r2.
-`compare` shows nothing wrong, but `audit` finds a hole, and `changes` finds what opened and closed it.
+`compare` shows nothing wrong, but `audit` finds a hole, and `changes` finds what opened and closed
+it.
 
     $ rulehist db compare v1 v4
     v1 to v4: 1 difference
@@ -97,8 +98,8 @@ before or just after the publication. In both queries, `brief` leaves out the ti
 With 5,000 rules and 2,000 small publications, in made-up histories, all the changes took 0.2 s. An
 audit of one network and port over the whole history took up to 2 s, one of all traffic at one
 version up to 3 s, and one of all traffic over the whole history up to 6 s. These audits are slow:
-- Those whose traffic overlaps very many rules, since the time grows with the square of their number.
-  With 100,000 rules, all traffic at one version took 22 s, and one network and port took 0.4 s.
+- Those whose traffic overlaps very many rules, since the time grows with the square of their
+  number. With 100,000 rules, all traffic at one version took 22 s, and one network and port 0.4 s.
 - Those where thousands of broad rules are hidden only by thousands of narrow ones together, since
   each takes a search of its own. That's the 3 s above, and a more tangled set could take longer.
 - Those where many different holes each uncover thousands of rules, even if `allow` or `block` leaves
