@@ -102,8 +102,8 @@ version up to 3 s, and one of all traffic over the whole history up to 6 s. Thes
   number. With 100,000 rules, all traffic at one version took 22 s, and one network and port 0.4 s.
 - Those where thousands of broad rules are hidden only by thousands of narrow ones together, since
   each takes a search of its own. That's the 3 s above, and a more tangled set could take longer.
-- Those where many different holes each uncover thousands of rules, even if `allow` or `block` leaves
-  those out. One network and port took 31 s when 1,000 holes each uncovered 2,952 rules.
+- Those where many different holes each uncover thousands of rules, even if `allow` or `block`
+  leaves those out. One network and port took 31 s when 1,000 holes each uncovered 2,952 rules.
 
 A narrower network or port range helps with all of them, and a shorter span with the last.
 
