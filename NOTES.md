@@ -1,7 +1,10 @@
 # Notes
 
 ## Open questions
-None.
+- Should a rule that `restore` brings back from deletion have its old id? `compare latest WHEN`
+  lists it under that id, but a deleted rule's id never comes back, which rule 4 rests on. So it's
+  inserted under a new id. `compare` then shows it as deleted and inserted between WHEN and the
+  restored version, and so restoring the same WHEN again publishes again, with another new id.
 
 ## Rules that must always hold
 1. Once I'm told that my change set is published, it survives whole, whenever the program is killed.
@@ -17,6 +20,9 @@ None.
 10. A store that an earlier program wrote still opens, has the same history, and takes publications.
 11. An audit agrees with `match`: it never misses a rule that decided some of the traffic, and never
     names one that decided none.
+12. In the version that a restore publishes, `match` gives every packet the same action as at WHEN,
+    or no rule where there was none.
+13. A restore is published whole or not at all, and the versions before it stay as they were.
 
 ## Other rules that a user would notice
 - A query sees only what's published, and not its own run's gathered changes.
@@ -51,6 +57,12 @@ None.
 - `changes` orders its lines by version, then by the id's number, and then as `trace` does.
 - A rule that one publication inserted and deleted passes no filter of `changes`, not even
   `where from any`.
+- A change set that names a deleted rule is still refused after a restore has brought back its
+  contents, and that rule's `trace` still ends with its deletion.
+- `restore` looks for unpublished changes before it looks up WHEN. It gives WHEN's clock warning
+  even if there's then nothing to restore.
+- `--from-beginning` makes `restore` read WHEN without baselines. It reads the latest version as any
+  publication does.
 - A baseline that can't be saved gets a warning, and the publication goes ahead.
 - A whole baseline that the head doesn't list is a leftover, even if it's a copy from another store.
   If a leftover can't be removed, or a file that's named like one can't be read, the publication
