@@ -1,6 +1,6 @@
 // How the rules of two versions differ.
 import ./rule { Rule }
-import ./rule_set { Id, RuleSet }
+import ./rule_set { Change, Id, Place, RuleSet }
 
 // A rule as it stood in one version. Positions count from 1.
 pub data Standing { id: Id, position: Int, rule: Rule }
@@ -31,6 +31,35 @@ pub fn between(before: RuleSet, after: RuleSet) -> List<Difference> {
   }
 
   differences
+}
+
+// The change set that gives `before` the rules of `after`, with one change for each difference. A
+// rule that `before` lacks is inserted afresh, since a deleted rule's id never comes back.
+pub fn changes_between(before: RuleSet, after: RuleSet) -> List<Change> {
+  differences = between(before, after)
+  places = places_in(after, differences)
+  differences.map(found => match found {
+    :deleted(was) => Change.delete(:published(was.id))
+    :inserted(now) => :insert(now.rule, places[now.position - 1])
+    :moved(_, now) => :move(:published(now.id), places[now.position - 1])
+    :edited(_, now) => :update(:published(now.id), now.rule.parts())
+  })
+}
+
+// Where to put each rule: just before the next one that's neither inserted nor moved. Those that
+// share a place end up in order, since the differences are in that order.
+fn places_in(after: RuleSet, differences: [Difference]) -> List<Place> {
+  placed = Set.of(differences.filter_map(found => {
+    if found is :inserted(now) | :moved(_, now) { now.id } else { none }
+  }))
+
+  var places = List.filled(after.entries.size, Place.last), place = Place.last
+  for index, entry in reverse after.entries {
+    places[index] = place
+    if not placed.has(entry.id) { place = :before(:published(entry.id)) }
+  }
+
+  places
 }
 
 // What became of one rule, which may be missing from either version.

@@ -1,5 +1,5 @@
 import ./model { Step, first_steps }
-import ./rule_set { Change }
+import ./rule { Parts }
 
 fn after_steps(take start: RuleSet, steps: [Step]) -> RuleSet {
   var rules = start
@@ -112,4 +112,43 @@ test "when many rules are reversed, the one in the middle isn't called moved" {
   before = List.filled_by(1001, i => Id(i + 1))
   after = before.reversed()
   expect moved_ids(arranged(before, 1001), arranged(after, 1001)) == after.filter(id => id != 501)
+}
+
+// Applies the changes between two versions, and checks the rules and ids that they give.
+fn expect_changes_lead_from(before: RuleSet, after: RuleSet) {
+  changes = changes_between(before, after)
+  expect changes.size == between(before, after).size
+
+  var expected = listing(after), next_id = before.next_id
+  for edit row in expected {
+    if before.find(row.0) is none {
+      row.0 = next_id
+      next_id += 1
+    }
+  }
+
+  expect listing(before.after(changes)) == expected
+}
+
+test "the changes between two versions give the other's rules, and no deleted id" (
+  early: List<Step>,
+  late: List<Step>,
+) {
+  past = after_steps(rule_set.empty(), first_steps() + early)
+  expect_changes_lead_from(after_steps(past, late), past)
+}
+
+test "they lead to every order of five rules, whichever of them have to come or go" {
+  var order = List<Id>()
+  for id in 1..=5 { order.insert(each(0..id), id) }
+  for gone in 0..32 {
+    others = arranged(order.sorted().filter(id => (gone >> (id - 1)) % 2 == 0), 5)
+    expect_changes_lead_from(others, arranged(order, 5))
+    expect_changes_lead_from(arranged(order, 5), others)
+  }
+}
+
+test "they undo an edit of any parts" (original: Rule, parts: Parts) {
+  past = rule_set.empty().after([:insert(original, :last)])
+  expect_changes_lead_from(past.after([:update(:published(1), parts)]), past)
 }

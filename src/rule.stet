@@ -55,6 +55,13 @@ pub fn Rule.with_parts(self, parts: Parts) -> Rule {
   }
 }
 
+// The edit that turns any rule into this one.
+pub fn Rule.parts(self) -> Parts {
+  claim every other: Rule { other.with_parts(result) == self }
+
+  Parts { action: @action, source: @source, destination: @destination, ports: @ports }
+}
+
 pub fn Rule.matches(self, packet: Packet) -> Bool {
   claim if @is_plain() { result == @covers(packet) }
 
