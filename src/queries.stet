@@ -1,20 +1,19 @@
 // Answers queries, as the text that's printed.
 import ./audit
 import ./difference
-import ./history { AsOf, Snapshot, Stamp }
+import ./history { Snapshot }
 import ./language { Inquiry, Query }
 import ./rule { Packet, Parts }
 import ./rule_history
 import ./rule_set { Entry, Id }
 import ./span { Span }
 import ./store { View }
-import ./warning
 
 pub fn answer(view: View, query: Query) -> Text {
   match query {
-    :list(as_of, filter) => list(load(view, as_of), filter)
-    :first_match(as_of, packet) => first_match(load(view, as_of), packet)
-    :compare(before, after) => compare(load(view, before), load(view, after))
+    :list(as_of, filter) => list(view.load(as_of), filter)
+    :first_match(as_of, packet) => first_match(view.load(as_of), packet)
+    :compare(before, after) => compare(view.load(before), view.load(after))
     :history(id) => trace_rule(view, id)
     :audit(inquiry) => list_stretches(view, inquiry)
     :changes(inquiry) => list_changes(view, inquiry)
@@ -23,26 +22,10 @@ pub fn answer(view: View, query: Query) -> Text {
   }
 }
 
-// Gives the version that stood then, with a warning if the clock's readings leave that in doubt.
-fn load(view: View, as_of: AsOf) -> Snapshot {
-  snapshot = view.snapshot(as_of)
-  warn_if_in_doubt(view, as_of, snapshot.stamp)
-  snapshot
-}
-
 fn load_span(view: View, inquiry: Inquiry) -> Span {
   start = view.advance(view.beginning(), inquiry.first)
-  warn_if_in_doubt(view, inquiry.first, start.snapshot.stamp)
-  Span.new(view, start, load(view, inquiry.last).stamp.version)
-}
-
-fn warn_if_in_doubt(view: View, as_of: AsOf, stood: Stamp) {
-  if as_of is :time(time) and view.first_doubted(stood.version, time) is some(version) {
-    warning.print(
-      "v{version} is left out at {time}, but the clock says that it was published by "
-        + "then, so a wrong clock may have spoiled this answer"
-    )
-  }
+  view.warn_if_in_doubt(inquiry.first, start.snapshot.stamp)
+  Span.new(view, start, view.load(inquiry.last).stamp.version)
 }
 
 fn list(snapshot: Snapshot, filter: Parts) -> Text {

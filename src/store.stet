@@ -458,6 +458,22 @@ pub fn View.snapshot(self, as_of: AsOf) -> Snapshot {
   @advance(@beginning(), as_of).snapshot
 }
 
+// Gives the version that stood then, with a warning if the clock's readings leave that in doubt.
+pub fn View.load(self, as_of: AsOf) -> Snapshot {
+  snapshot = @snapshot(as_of)
+  @warn_if_in_doubt(as_of, snapshot.stamp)
+  snapshot
+}
+
+pub fn View.warn_if_in_doubt(self, as_of: AsOf, stood: Stamp) {
+  if as_of is :time(time) and @first_doubted(stood.version, time) is some(version) {
+    warning.print(
+      "v{version} is left out at {time}, but the clock says that it was published by "
+        + "then, so a wrong clock may have spoiled this answer"
+    )
+  }
+}
+
 // The first version that a query for `time` leaves out, though by the clock it had been published.
 // `stood` is the version that the query gives.
 pub fn View.first_doubted(self, stood: Version, time: Moment) -> Version? {
