@@ -77,7 +77,7 @@ fn run(options: Options, edit line_number: Int?) {
 
 fn exit_for(problem: store.Problem) -> Exit {
   match problem {
-    :not_empty | :no_such_version(_) => :refused
+    :not_empty | :no_such_version(_) | :nothing_to_restore(_) => :refused
     :not_a_store | :outdated_head(_, _) | :foreign_log => :storage
     :damaged_head | :damaged_log(_) | :damaged_baseline(_) => :storage
     :unconfirmed(_, _) => :unconfirmed

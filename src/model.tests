@@ -54,6 +54,21 @@ pub fn Model.after(self, steps: [Step]) -> Model? {
   Model { rows, ids_used: @ids_used + inserted }
 }
 
+// The rows of `past`, where one that has since been deleted gets a new id. Returns none if they're
+// the rows already.
+pub fn Model.restoring(self, past: Model) -> Model? {
+  if @rows == past.rows { return none }
+  var rows = copy past.rows, ids_used = @ids_used
+  for edit row in rows {
+    if not @rows.any(standing => standing.id == row.id) {
+      ids_used += 1
+      row.id = ids_used
+    }
+  }
+
+  Model { rows, ids_used }
+}
+
 fn placed(rows: [Row], new_row: Row, spot: Spot, names: Map<Name, Int>) -> List<Row>? {
   var out = List<Row>()
   if spot is :first { out.push(new_row) }

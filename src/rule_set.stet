@@ -59,6 +59,11 @@ pub fn RuleSet.first_match(self, packet: Packet) -> Size? {
   @entries.find_where(entry => entry.rule.matches(packet))
 }
 
+// Whether both have the same rules in the same order, whatever their ids.
+pub fn RuleSet.has_contents_of(self, other: RuleSet) -> Bool {
+  @entries.map(entry => entry.rule) == other.entries.map(entry => entry.rule)
+}
+
 // Applies a change set in order. It consumes the rule set, so a refusal leaves no half-changed one.
 pub fn RuleSet.after(take self, changes: [Change]) -> RuleSet {
   // Every change is made, in order, or else the change set is refused.

@@ -56,3 +56,17 @@ test "change sets agree with the model" (change_sets: List<List<Step>>, size: mo
     }
   }
 }
+
+test "the same contents may have other ids, but no other order, parts or number" {
+  block = Change.insert(Rule { action: :block }, :last)
+  rules = empty().after([append, block])
+  expect rules.after([:delete(:published(2)), block]).has_contents_of(rules)
+
+  change: Change = each(
+    append,
+    :delete(:published(2)),
+    :move(:published(2), :first),
+    :update(:published(2), Parts { action: :allow }),
+  )
+  expect not rules.after([change]).has_contents_of(rules)
+}

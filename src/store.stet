@@ -20,10 +20,11 @@ import clock { random_id }
 import file_changes
 import file_trees
 import io
+import ./difference
 import ./frame
 import ./history { AsOf, OutOfSequence, Publication, Snapshot, Stamp, StoreId, Version }
 import ./lags { Lags }
-import ./rule_set { Change, Id, Refusal }
+import ./rule_set { Change, Id, Refusal, RuleSet }
 import ./warning
 
 pub data Store { folder: Path, baseline_interval: Interval? = none }
@@ -41,6 +42,7 @@ pub type Problem =
   | not_a_store
   | not_empty
   | no_such_version(Version)
+  | nothing_to_restore(Version)
   | damaged_head
   | outdated_head(latest: Version, log_size: Size)
   | foreign_log
@@ -57,6 +59,9 @@ pub type LogReader { file: io.File, read: Mark, end: Mark }
 // A replay that has reached some version, and can go on from there. `changes_replayed` counts from
 // its last baseline.
 pub type Replay { pub readonly snapshot: Snapshot, log_size: Size = 0, changes_replayed: Int = 0 }
+
+// What a publication is to make of the latest rules.
+type Request = change_set([Change]) | restore(AsOf, is_from_beginning: Bool)
 
 // What a user is told once a publication is durable.
 pub data Receipt { version: Version, first_new_id: Id, next_id: Id, was_clock_behind: Bool }
@@ -107,6 +112,18 @@ pub fn Store.view(self) -> View {
 
 // Checks the changes against the latest rules, and makes them the next version.
 pub fn Store.publish(self, changes: [Change]) -> Receipt {
+  claim before Store.append(_, _, written) { written.changes == changes }
+
+  @commit(:change_set(changes))
+}
+
+// Makes the rules of a past version the next one. `is_from_beginning` reads them without baselines.
+pub fn Store.restore(self, as_of: AsOf, is_from_beginning: Bool = false) -> Receipt {
+  @commit(:restore(as_of, is_from_beginning))
+}
+
+// Every publication goes through here, so a restore is as safe from crashes and other users as any.
+fn Store.commit(self, request: Request) -> Receipt {
   // It keeps everyone else out before it looks at the history or the clock.
   claim before Store.read_view(_) { Store.lock(is_shared: false) returned _ }
   claim before Clock.now() { Store.lock(is_shared: false) returned _ }
@@ -135,7 +152,7 @@ pub fn Store.publish(self, changes: [Change]) -> Receipt {
   claim before Store.remove_leftovers(_, head) {
     (any Store.read_view(_) returned view { view.head == head })
       and any Snapshot.after(_, accepted) returned _ {
-        accepted.changes == changes and Stamp.next returned accepted.stamp
+        request.is_met_by(accepted.changes) and Stamp.next returned accepted.stamp
       }
   }
 
@@ -147,7 +164,7 @@ pub fn Store.publish(self, changes: [Change]) -> Receipt {
   // What it logs is this change set, after the latest version, and any baseline is what that gives.
   // The new head adds just those. So the files hold a history again (see `publishing_extends`).
   claim before Store.append(_, latest, written) {
-    written.changes == changes
+    request.is_met_by(written.changes)
       and any Store.read_view(_) returned view {
         latest == view.head.latest and every past: Past {
           if view.has_read(past) {
@@ -189,11 +206,15 @@ pub fn Store.publish(self, changes: [Change]) -> Receipt {
   view = @read_view()
   Replay { snapshot: previous, changes_replayed, .. } = take view.advance(view.beginning(), :latest)
   first_new_id = previous.rules.next_id
+  (changes, wanted) = view.plan(request, previous.rules)
 
   now = Clock.now()
   clock_reading = previous.stamp.reading_to_keep(now)
   publication = Publication { stamp: previous.stamp.next(now), changes, clock_reading }
   next = previous.after(publication) catch OutOfSequence(_) { panic("the next stamp follows") }
+  if wanted is some(rules) and not next.rules.has_contents_of(rules) {
+    panic("a restore's changes give the rules that it restores")
+  }
 
   // A leftover is never read, so it needn't hold up a publication. The next one tries again.
   @remove_leftovers(view.head) catch e { warn_of_leftover(e) }
@@ -211,6 +232,19 @@ pub fn Store.publish(self, changes: [Change]) -> Receipt {
     first_new_id,
     next_id: next.rules.next_id,
     was_clock_behind: clock_reading is not none,
+  }
+}
+
+// The changes to make to the latest rules, and for a restore, the rules that they have to give.
+fn View.plan(self, request: Request, latest: RuleSet) -> (List<Change>, RuleSet?) {
+  match request {
+    :change_set(changes) => (changes, none)
+    :restore(as_of, is_from_beginning) => {
+      wanted = if is_from_beginning { @without_baselines().load(as_of) } else { @load(as_of) }
+      changes = difference.changes_between(latest, wanted.rules)
+      if changes.is_empty() { fail Problem.nothing_to_restore(wanted.stamp.version) }
+      (changes, wanted.rules)
+    }
   }
 }
 
@@ -742,6 +776,7 @@ pub Problem is Shown {
       :not_a_store => "there is no store here: `init` makes one"
       :not_empty => "this folder has a history already"
       :no_such_version(version) => "v{version} hasn't been published"
+      :nothing_to_restore(version) => "nothing to restore: the latest rules are those of v{version}"
       :damaged_head => "the store's head file is damaged or missing"
       :outdated_head(latest, log_size) => "the head is older than the log: put back a newer one, "
         + "or give up all that came after v{latest} by cutting the log to {log_size} bytes"

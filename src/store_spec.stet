@@ -124,6 +124,11 @@ spec fn View.has_read(self, past: Past) -> Bool {
     and (@head.baselines.is_empty() or @store.has_read_baselines_of(past))
 }
 
+// Whether these are the user's own changes, or else a restore's, of which there's at least one.
+spec fn Request.is_met_by(self, changes: [Change]) -> Bool {
+  if self is :change_set(gathered) { changes == gathered } else { changes.size > 0 }
+}
+
 // Whether this head is the earlier one with one more version, which may have a baseline.
 spec fn Head.extends(self, earlier: Head, mark: Mark) -> Bool {
   @latest == mark and (@baselines == earlier.baselines or @baselines == earlier.baselines + [mark])
