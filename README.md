@@ -41,6 +41,7 @@ and none of it runs.
 | `edit RULE PARTS` | Sets those parts of a rule |
 | `move RULE PLACE`, `delete RULE` | Moves or deletes a rule |
 | `publish`, `discard` | Makes the changes so far the next version, or forgets them |
+| `restore WHEN` | Publishes the rules of WHEN as the next version, at once |
 | `list [at WHEN] [where PARTS]` | Lists the rules in order, or those that overlap all of PARTS |
 | `match [at WHEN] from ADDRESS to ADDRESS port N` | Finds the first rule that matches a packet |
 | `compare WHEN WHEN` | Lists what was deleted, inserted, moved and edited |
@@ -62,7 +63,7 @@ so a mistyped line can't lead to a partial change set.
 
 | Exit code | Meaning |
 |-|-|
-| 1 | Refused: a deleted rule, an unknown rule or version, a backwards span, or changes left unpublished |
+| 1 | Refused: a deleted rule, an unknown rule or version, a backwards span, nothing to restore, or changes left unpublished |
 | 2 | A statement or an option is malformed |
 | 3 | The store is missing or damaged, or can't be read or written |
 | 4 | A publication may have been made, but couldn't be confirmed. Look before you send it again |

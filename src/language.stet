@@ -5,7 +5,7 @@ import ./history { AsOf, Version }
 import ./rule { Action, Packet, Parts, Rule }
 import ./rule_set { Change, Id, Nth, Place, Ref }
 
-pub type Statement = change(Change) | publish | discard | query(Query)
+pub type Statement = change(Change) | publish | discard | restore(AsOf) | query(Query)
 
 pub type Query =
   | list(AsOf, filter: Parts)
@@ -55,6 +55,7 @@ fn Parser.statement(edit self) -> Statement {
   if @accept("delete") { return :change(:delete(@ref())) }
   if @accept("publish") { return :publish }
   if @accept("discard") { return :discard }
+  if @accept("restore") { return :restore(@as_of()) }
   if @accept("list") { return :query(:list(@optional_as_of(), @optional_filter())) }
   if @accept("match") { return :query(:first_match(@optional_as_of(), @packet())) }
   if @accept("compare") { return :query(:compare(@as_of(), @as_of())) }

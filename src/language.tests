@@ -73,6 +73,10 @@ test "nothing that's doubtful is guessed at" {
     "changes v1 v2 where brief",
     "changes v1 v2 brief where allow",
     "publish now",
+    "restore",
+    "restore at v1",
+    "restore v1 v2",
+    "restore v1 where allow",
   )
   expect parse_line(line) fails SyntaxError { .. }
 }

@@ -18,6 +18,7 @@ import ./store { Store }
 //   delete RULE
 //   publish                       make the changes so far the next version
 //   discard                       forget them
+//   restore WHEN                  publish the rules of WHEN as the next version
 //   list [at WHEN] [where PARTS]
 //   match [at WHEN] from ADDRESS to ADDRESS port N
 //   compare WHEN WHEN
@@ -50,8 +51,8 @@ table Exit    | code: u8 {
   closed_pipe | 141
 }
 
-// Only `init` and `publish` write.
-claim never uses files except [files.read, io.lock, Store.create, Store.publish]
+// Only `init`, `publish` and `restore` write.
+claim never uses files except [files.read, io.lock, Store.create, Store.publish, Store.restore]
 
 // `line_number` follows standard input, for an error's message.
 fn run(options: Options, edit line_number: Int?) {

@@ -403,6 +403,7 @@ fn expect_foreign_log(folder: Str) {
     "changes v0 latest",
     "verify",
     "insert block; publish",
+    "restore v0",
     "init",
   ] {
     expect run_command("{folder} '{statements}'")

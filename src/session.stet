@@ -1,6 +1,7 @@
 // One user's run of statements. The change set being gathered is only in memory, so it vanishes
 // with the process, and no lock is held while it's gathered.
 import io
+import ./history { AsOf }
 import ./language { Statement }
 import ./queries
 import ./rule_set { Change }
@@ -12,6 +13,7 @@ pub type Session { store: Store, is_from_beginning: Bool, pending: List<Change> 
 pub type Problem =
   | nothing_to_publish
   | left_unpublished(count: Size)
+  | restore_over_unpublished(count: Size)
   | receipt_lost(Receipt, io.Error)
 
 pub fn Session.new(store: Store, is_from_beginning: Bool) -> Session {
@@ -28,16 +30,20 @@ pub fn Session.finish(take self) {
 }
 
 fn Session.run(edit self, statement: Statement) {
-  // Only `publish` writes, so gathering changes and asking questions leave no trace.
+  // Only `publish` and `restore` write, so gathering changes and asking questions leave no trace.
   claim if statement is not :publish { Store.publish never called }
-  claim never uses files except [files.read, io.lock, Store.publish]
+  claim before Store.restore(_, as_of, _) { statement == :restore(as_of) }
+  claim never uses files except [files.read, io.lock, Store.publish, Store.restore]
+
+  // A restore neither drops gathered changes nor slips in under them.
+  claim if not (old @pending).is_empty() { Store.restore never called }
 
   // The change set is just the changes since the last `publish` or `discard`, in order.
   claim before Store.publish(_, changes) { changes == old @pending }
   claim if succeeds {
     match statement {
       :change(change) => @pending == old @pending + [change]
-      :publish | :discard => @pending.is_empty()
+      :publish | :discard | :restore(_) => @pending.is_empty()
       :query(_) => @pending == old @pending
     }
   }
@@ -46,6 +52,7 @@ fn Session.run(edit self, statement: Statement) {
     :change(change) => @pending.push(change)
     :publish => @publish()
     :discard => @pending.clear()
+    :restore(as_of) => @restore(as_of)
     :query(query) => io.write_stdout(queries.answer(@view(), query))
   }
 }
@@ -60,6 +67,13 @@ fn Session.publish(edit self) {
 
   if @pending.is_empty() { fail Problem.nothing_to_publish }
   acknowledge(@store.publish(replace(edit @pending, [])))
+}
+
+fn Session.restore(self, as_of: AsOf) {
+  claim before acknowledge(receipt) { Store.restore returned receipt }
+
+  if not @pending.is_empty() { fail Problem.restore_over_unpublished(@pending.size) }
+  acknowledge(@store.restore(as_of, @is_from_beginning))
 }
 
 fn acknowledge(receipt: Receipt) {
@@ -84,6 +98,9 @@ pub Problem is Shown {
     match self {
       :nothing_to_publish => "there are no changes to publish"
       :left_unpublished(count) => "dropped {count.with_noun("change", "changes")} without a publish"
+      :restore_over_unpublished(count) => "can't restore with "
+        + count.with_noun("unpublished change", "unpublished changes")
+        + ": publish or discard first"
       :receipt_lost(receipt, e) => "{describe(receipt)}, but couldn't print that: {e}"
     }
   }

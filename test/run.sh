@@ -38,3 +38,4 @@ if [ -w /dev/full ]; then expect_exit 3 sh -c '"$PROGRAM" fw list > /dev/full'; 
 
 expect_exit 0 "$PROGRAM" --help
 grep -q usage out
+grep -q 'restore WHEN' out
