@@ -139,6 +139,56 @@ test "whatever fails, a reading of the clock lasts just when its changes do" wit
   })
 }
 
+// Runs a test on a v2 from which a restore of v1 has to delete, insert, move and edit.
+fn with_bad_version(scene: fn()) {
+  with_store(() => {
+    _ = ok("delete r1; move r3 first; edit r2 port 8; insert allow; publish")
+    scene()
+  })
+}
+
+test "whatever fails, a restore is published whole or not at all" with scenarios {
+  set_time_limit(120s)
+  with_bad_version(() => {
+    check_all_or_nothing(
+      "fw {each("", with_baseline)} restore v1",
+      reads: reads + ["fw list at v2"],
+      ignored_files: ["fw/baseline-3"],  // A publication goes ahead if its baseline fails.
+    )
+  })
+}
+
+test "whatever fails, a restore's exit code says whether it may have been published"
+    with scenarios {
+  set_time_limit(120s)
+  with_bad_version(() => {
+    past = ok("list at v1; list at v2")
+    code = simulate(() => run_command("fw {with_baseline} restore v1").exit_code)
+    power_loss()
+
+    expect code != 1 and code != 2 and ok("list at v1; list at v2") == past
+    if code == 0 { expect ok("list").starts_with("v3:") }
+    if code == 3 { expect ok("list").starts_with("v2:") }
+  })
+}
+
+test "a restore is right whoever else publishes at the same time" with scenarios {
+  set_time_limit(120s)
+  with_bad_version(() => {
+    other = each("fw 'delete r2; insert block first; publish'", "fw restore v0", "fw restore v1")
+    check_concurrent("fw restore v1", other, reads: reads + ["fw changes v2 latest brief"])
+  })
+}
+
+test "of several users who restore one version at once, exactly one is published" with scenarios {
+  with_store(() => {
+    _ = ok("move r3 first; publish")
+    codes =
+      simulate(only: [], () => tasks.map_index(3, _ => run_command("fw restore v1").exit_code))
+    expect codes.sorted() == [0, 1, 1] and ok("compare v1 latest") == "v1 to v3: 0 differences\n"
+  })
+}
+
 test "a change set vanishes with the process that was gathering it" with scenarios {
   with_store(() => {
     before = ok("list")
