@@ -1,5 +1,5 @@
 #!/usr/bin/env python3
-"""Runs every query on 20,000 rules and 20,000 later changes, at the usual baseline frequency."""
+"""Runs every query and a restore on 20,000 rules and 20,000 later changes, with usual baselines."""
 import os
 import random
 import subprocess
@@ -56,3 +56,27 @@ audit = "audit v57 latest where from 10.0.0.0/20 port 2-9999"
 spans = (audit, "changes v57 latest")
 for query in ("compare v57 v2", f"trace r{last}", "list at v57 where port 2-999", *spans):
     assert run(query) == run("--from-beginning", query), query
+
+# Putting v2 back undoes nearly all of the later changes. Its deleted rules return under new ids.
+latest = PUBLICATIONS + 1
+standing = {f"r{rule}" for rule in order}
+new_ids = {}
+for row in expected[2]:
+    if (old_id := row.split()[1]) not in standing:
+        new_ids[old_id] = f"r{RULES + 1 + len(new_ids)}"
+
+
+def renamed(line):
+    return " ".join(new_ids.get(word, word) for word in line.split())
+
+
+differences = run("compare latest v2").splitlines()[1:]
+receipt = f"published v{latest + 1}, inserting r{RULES + 1} to r{RULES + len(new_ids)}\n"
+assert run("restore v2") == receipt
+assert run("versions").endswith(f" {len(differences):,} changes\n")
+changes = run(f"changes v{latest} latest brief").splitlines()[1:]
+assert sorted(changes) == sorted(f"v{latest + 1} {renamed(line)}" for line in differences)
+for options in ([], ["--from-beginning"]):
+    assert run(*options, "list").splitlines()[1:] == [renamed(row) for row in expected[2]]
+assert run("restore v0; list") == f"published v{latest + 2}\nv{latest + 2}: 0 rules\n"
+assert run(f"list at v{latest}").splitlines()[1:] == expected[latest]
