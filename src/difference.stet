@@ -36,6 +36,8 @@ pub fn between(before: RuleSet, after: RuleSet) -> List<Difference> {
 // The change set that gives `before` the rules of `after`, with one change for each difference. A
 // rule that `before` lacks is inserted afresh, since a deleted rule's id never comes back.
 pub fn changes_between(before: RuleSet, after: RuleSet) -> List<Change> {
+  claim result.size == between(before, after).size
+
   differences = between(before, after)
   places = places_in(after, differences)
   differences.map(found => match found {

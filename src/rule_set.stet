@@ -2,7 +2,7 @@
 part rule_set_spec
 
 import bytes { Bytes }
-import ./rule { Packet, Parts, Rule }
+import ./rule { Action, Packet, Parts, Rule }
 
 // A rule keeps its id for life, and no other rule ever gets it.
 pub type Id = Int where it >= 1
@@ -61,6 +61,9 @@ pub fn RuleSet.first_match(self, packet: Packet) -> Size? {
 
 // Whether both have the same rules in the same order, whatever their ids.
 pub fn RuleSet.has_contents_of(self, other: RuleSet) -> Bool {
+  claim result == @lists_as(other)
+  claim if result { @decides_as(other) }
+
   @entries.map(entry => entry.rule) == other.entries.map(entry => entry.rule)
 }
 

@@ -38,6 +38,21 @@ pub spec fn RuleSet.leads_to(self, changes: [Change], next: RuleSet) -> Bool {
   after_all(@listing(), changes) == next.listing()
 }
 
+// Whether both have the same rules at the same positions.
+pub spec fn RuleSet.lists_as(self, other: RuleSet) -> Bool {
+  @entries.size == other.entries.size
+    and every i in 0..@entries.size { @entries[i].rule == other.entries[i].rule }
+}
+
+// Whether `match` gives every packet the same action in both, or no rule in either.
+pub spec fn RuleSet.decides_as(self, other: RuleSet) -> Bool {
+  every packet: Packet { @action_for(packet) == other.action_for(packet) }
+}
+
+spec fn RuleSet.action_for(self, packet: Packet) -> Action? {
+  @entries[try @first_match(packet)].rule.action
+}
+
 // The rules after a whole change set, or none if it's refused.
 spec fn after_all(start: Listing, changes: [Change]) -> Listing? {
   last = changes.last() else return start

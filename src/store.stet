@@ -119,6 +119,8 @@ pub fn Store.publish(self, changes: [Change]) -> Receipt {
 
 // Makes the rules of a past version the next one. `is_from_beginning` reads them without baselines.
 pub fn Store.restore(self, as_of: AsOf, is_from_beginning: Bool = false) -> Receipt {
+  claim before Store.commit(_, request) { request == :restore(as_of, is_from_beginning) }
+
   @commit(:restore(as_of, is_from_beginning))
 }
 
@@ -173,6 +175,19 @@ fn Store.commit(self, request: Request) -> Receipt {
           }
         }
       }
+  }
+
+  // For a restore, that next version has the rules that stood then.
+  claim before Store.append(_, _, _) {
+    if request is :restore(as_of, _) {
+      any Store.read_view(_) returned view {
+        every past: Past {
+          if view.has_read(past) {
+            last Snapshot.after returned next and past.is_restored_by(next.rules, as_of)
+          }
+        }
+      }
+    }
   }
 
   claim before Store.save_head(_, head) {
@@ -237,6 +252,15 @@ fn Store.commit(self, request: Request) -> Receipt {
 
 // The changes to make to the latest rules, and for a restore, the rules that they have to give.
 fn View.plan(self, request: Request, latest: RuleSet) -> (List<Change>, RuleSet?) {
+  claim if succeeds { request.is_met_by(result.0) }
+  claim every past: Past {
+    if succeeds and request is :restore(as_of, _) and @has_read(past) {
+      result.1 is some(wanted) and any v in 0..past.snapshots.size {
+        past.stood(v, as_of) and wanted == past.snapshots[v].rules
+      }
+    }
+  }
+
   match request {
     :change_set(changes) => (changes, none)
     :restore(as_of, is_from_beginning) => {

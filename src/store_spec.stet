@@ -77,6 +77,15 @@ spec fn Past.stood(self, v: Int, as_of: AsOf) -> Bool {
   }
 }
 
+// Whether these rules are those that stood then, and treat every packet as they did.
+spec fn Past.is_restored_by(self, rules: RuleSet, as_of: AsOf) -> Bool {
+  any v in 0..@snapshots.size {
+    @stood(v, as_of)
+      and rules.lists_as(@snapshots[v].rules)
+      and rules.decides_as(@snapshots[v].rules)
+  }
+}
+
 // A query has only one right answer.
 pub proof fn one_version_stood(past: Past, as_of: AsOf, v: Int, w: Int) {
   require past.is_replay(), past.stood(v, as_of), past.stood(w, as_of)
