@@ -113,6 +113,9 @@ pub fn Store.view(self) -> View {
 // Checks the changes against the latest rules, and makes them the next version.
 pub fn Store.publish(self, changes: [Change]) -> Receipt {
   claim before Store.append(_, _, written) { written.changes == changes }
+  claim Store.commit.calls.size <= 1
+  claim if succeeds { Store.commit returned result }
+  claim never uses files except [Store.commit]
 
   @commit(:change_set(changes))
 }
@@ -120,6 +123,9 @@ pub fn Store.publish(self, changes: [Change]) -> Receipt {
 // Makes the rules of a past version the next one. `is_from_beginning` reads them without baselines.
 pub fn Store.restore(self, as_of: AsOf, is_from_beginning: Bool = false) -> Receipt {
   claim before Store.commit(_, request) { request == :restore(as_of, is_from_beginning) }
+  claim Store.commit.calls.size <= 1
+  claim if succeeds { Store.commit returned result }
+  claim never uses files except [Store.commit]
 
   @commit(:restore(as_of, is_from_beginning))
 }
