@@ -108,6 +108,29 @@ version up to 3 s, and one of all traffic over the whole history up to 6 s. Thes
 
 A narrower network or port range helps with all of them, and a shorter span with the last.
 
+## Putting a past version back
+`restore` publishes a new version that has the rules of WHEN, with the same contents and in the same
+order. It needs no `publish`, and is refused while the run has unpublished changes. Here r3 was
+deleted and r2 moved by mistake:
+
+    $ rulehist fw 'delete r3; move r2 last; publish'
+    published v3
+    $ rulehist fw restore v2
+    published v4, inserting r4
+    $ rulehist fw changes v3 v4 brief
+    v3 to v4: 2 differences
+    v4 moved r1 from 1 to 3: block from any to any port any
+    v4 inserted r4 at 1: block from 10.6.0.0/16 to any port any
+
+Its changes are the lines of `compare latest WHEN`, taken as it's published, and if there are none,
+it's refused. **A rule that was deleted since WHEN comes back under a new id,** as r3 does here,
+because a deleted id is never used again. `compare` goes by ids, so it shows that rule as deleted
+and inserted between v2 and v4, and a second `restore v2` would replace it once more.
+
+A restore takes about as long as publishing the same changes, and other users wait for it. With
+5,000 rules it took up to 0.05 s. With 100,000 it took 0.06 s for a few differences, 2.5 s to delete
+every rule, and 15 s when they had all been shuffled and edited.
+
 ## When the clock is wrong
 Versions' times only rise. If the clock is behind the latest version, a publication warns, is dated
 just after that version, and keeps the clock's reading. Its line in `versions` then ends with
@@ -180,6 +203,8 @@ These are about the calls that finish. It isn't proved that the program never pa
 - A version gets the clock's time, if that's after the last one's. Versions and their times only
   rise, so a new version never counts as of an older one's number or time.
 - The clock's reading is logged with the changes just when it's before the last version's time.
+- A restore is never started while the run has unpublished changes. It has at least one change, and
+  what's proved of a publication's lock, time and writing holds for it too.
 
 **Writing**
 - A publication logs its change set right after the latest version, and any baseline that it saves
@@ -188,7 +213,7 @@ These are about the calls that finish. It isn't proved that the program never pa
   these steps over several runs, and that the disk keeps what's written, through a crash too, is
   only tested.
 - A publication is acknowledged only after the log has been synced and then the head has been saved.
-  Only `init` and `publish` write.
+  Only `init`, `publish` and `restore` write.
 - If the head is an older copy that lacks two or more of the publications in a sound, readable log,
   nothing is answered or published. That no crash leaves such a head is only tested.
 - Clearing leftovers never picks a baseline that the head lists, and removes a `baseline-N` only
@@ -208,6 +233,8 @@ These are about the calls that finish. It isn't proved that the program never pa
 - That traces, the rules that `compare` calls moved, and what `match` and `list where` print, agree
   with plain models. So do an audit's stretches and the lines of `changes`, from a baseline or from
   the beginning.
+- That a restore goes through whenever there are differences, that its changes are those that
+  `compare` lists, and which ids its rules get. The tests of crashes and other users cover it too.
 - Reading what an earlier program wrote. The proofs about a store's history suppose that its files
   are in today's format.
 - The query language, comparisons and all else that's printed.
@@ -217,3 +244,8 @@ Checksums, a baseline's version and time, and the sequence of versions in the lo
 that the head names, are checked whenever they're read. The last two checks are proved to be made,
 and the first is only tested. A baseline that was rewritten with a right checksum and other rules is
 found only by `verify`, and a log that was rewritten that way may never be.
+
+Every restore checks, before it writes anything, that its changes give the rules of WHEN in their
+order, and panics if they don't. Given an undamaged store, that check is proved to be made against
+the version that stood then. It's also proved that in a version that passes it, `match` gives every
+packet the same action as at WHEN, or no rule where there was none.
