@@ -165,34 +165,37 @@ With 5,000 rules and 100,000 changes, `list` took 10 ms and a publication 4 ms. 
 they took up to 0.7 s, and `verify` took 9 s.
 
 ## What's proved
-These are about the calls that finish. It isn't proved that the program never panics or hangs.
+These are about the statements that finish. It isn't proved that the program never panics or hangs.
+
+The proofs about the history suppose that nothing else changes or replaces the store's folder while
+a statement runs. The program doesn't check that: **a folder that's put in its place during a
+publication can lose published versions** (see REVIEWS.md).
 
 **Queries**
-- The rules that are loaded for a version or a time are those of the one version that stood then,
-  just as a replay from the beginning makes them. That holds whichever baselines are listed, missing
-  or fail their checksums, and covers choosing one and finding its place in the log. A published
-  version always loads, unless a file can't be read. That a missing or unreadable baseline never
-  stops it is only tested.
+- A version or a time loads the rules that stood then, just as a replay from the beginning makes
+  them, whichever baselines are there, missing or fail their checksums. A published version always
+  loads, unless a file can't be read. That a missing or unreadable baseline never stops it is only
+  tested.
 - That proof supposes that the head and the log are undamaged, and that a baseline with a right
-  checksum holds what was saved there. It stops at the loaded rules. What the queries then print is
-  only tested, and so is which versions `trace`, `audit` and `changes` load.
-- Given an undamaged head, a version that's loaded carries its id, whatever the other files hold,
-  and no publication is applied to the rules of another id. That `verify` and `publish` refuse
-  another store's log, and that each store gets its own id, is only tested.
-- Given an undamaged head and log, the search for a version in doubt finds the first one that a time
-  leaves out and whose kept reading is at or before it, if there is one. It uses no baseline. That
-  queries then print the warning, and only for a time, is only tested.
+  checksum holds what was saved there. It covers only the loading. That each query loads the
+  versions that you asked for, and what it then prints, is only tested.
+- Given an undamaged head, no rules are loaded from a baseline or a publication that has another
+  store's id. That `verify` and `publish` refuse another store's log, and that each store gets its
+  own id, is only tested.
+- Given an undamaged head and log, the check for a wrong clock finds the right version, if there is
+  one: the first that's dated after the query's time, but whose kept reading is at or before it.
+  That queries then print the warning, and only for a time, is only tested.
 - Given an undamaged log, `verify` passes only if every baseline that the head lists has its true
   time and place in the log, and is either gone or equal to a replay from the beginning. The head's
-  summary of the kept readings has to be right too.
-- A rule matches just the packets whose addresses begin with its prefixes and whose port is in its
-  range, and `match` picks the first rule that does. A rule passes a filter just when it has the
-  filter's action, if there is one, and some packet fits both. That's for every network that can be
-  typed. That a word is read as the network or ports that it spells is only tested.
-- At each version, the rules that an audit finds deciding are just those that `match` gives for some
-  packet of the traffic, and it finds unmatched packets just when there are some. That's for every
-  network that can be typed, and whatever it kept from the versions before. Keeping one action's
-  rules, joining versions into stretches, and their order and times are only tested.
+  summary of the kept readings has to be right too. That a sound store passes is only tested.
+- A rule matches just the packets whose addresses are in its networks and whose port is in its
+  range, and `match` picks the first rule that does. An address such as `::ffff:10.0.0.1` counts as
+  IPv4, so it isn't in `::/0`. A rule passes a filter just when it has the filter's action, if there
+  is one, and some packet fits both. That's for every network that can be typed. That a word is read
+  as the network or ports that it spells is only tested.
+- At each version, an audit finds just the rules that `match` gives for some packet of the traffic,
+  and it finds unmatched packets just when there are some. Keeping one action's rules, joining
+  versions into stretches, and their order and times are only tested.
 
 **Changes**
 - `publish` is given just the changes since the last `publish` or `discard`, in order.
@@ -208,19 +211,21 @@ These are about the calls that finish. It isn't proved that the program never pa
 
 **Writing**
 - A publication logs its change set right after the latest version, and any baseline that it saves
-  is the version that results. Its head adds only those, and any kept reading. A lemma shows that
-  such writes leave an undamaged history, with the earlier versions unchanged. No one claim joins
-  these steps over several runs, and that the disk keeps what's written, through a crash too, is
-  only tested.
+  is the version that results. Its head adds only those, and any kept reading. Such writes leave an
+  undamaged history undamaged, with its earlier versions unchanged. That's proved for one
+  publication at a time. That the files then keep that history from run to run, through a crash too,
+  is only tested.
 - A publication is acknowledged only after the log has been synced and then the head has been saved.
   Only `init`, `publish` and `restore` write.
 - If the head is an older copy that lacks two or more of the publications in a sound, readable log,
-  nothing is answered or published. That no crash leaves such a head is only tested.
+  nothing is answered or published. That no crash leaves such a head is only tested. A head that
+  lacks just one is taken for a crash, and the next publication erases that one without a warning.
 - Clearing leftovers never picks a baseline that the head lists, and removes a `baseline-N` only
   after reading it as a whole baseline of version N. A new baseline is saved only by a call that
   replaces nothing. That all leftovers are found is only tested.
-- A query takes the lock before it reads the head, and a publication takes it exclusively before it
-  reads the head or the clock. That it's held for long enough is only tested.
+- A query takes a lock before it reads the head, and a publication takes an exclusive one before it
+  reads the head or the clock. That it's the folder's lock, and is held for long enough, is only
+  tested.
 
 ## What's only tested
 - Recovery from a kill, a power cut or a failing disk at each file operation, including a
