@@ -1,0 +1,51 @@
+// The statements that are given as WORDs on the command line.
+import server/scenarios { CommandResult, run_command }
+import ./commands { failure, lines, ok }
+import ./main
+
+fn with_store(scene: fn()) {
+  scenarios.run(main.main, autostart: false, () => {
+    expect run_command("fw init") == CommandResult {}
+    scene()
+  })
+}
+
+fn empty_word(number: Int) -> CommandResult { failure(2, "word {number} is empty") }
+
+fn open_comment(number: Int) -> CommandResult {
+  failure(2, "word {number} ends inside a comment, which would hide the next")
+}
+
+test "an empty word, or a comment that would hide a word, stops every statement" with scenarios {
+  with_store(() => {
+    expect run_command("fw 'insert allow; publish # ssh' '; insert block; publish'")
+      == open_comment(1)
+    expect run_command("fw insert allow '# office' from 10.0.0.0/8 '\npublish'") == open_comment(3)
+    expect run_command("fw ''", input: "insert block; publish\n") == empty_word(1)
+    expect run_command("fw 'list; insert allow' ' ' '; publish'") == empty_word(2)
+    expect run_command("fw 'list # all' list ''") == empty_word(3)
+    expect run_command("missing init ''") == empty_word(2)
+    expect ok("list") == "v0: 0 rules\n"
+  })
+}
+
+test "a comment may end within its word, or be in the last one" with scenarios {
+  with_store(() => {
+    ssh = "allow from 10.0.0.0/8 to any port 22"
+    expect run_command("fw 'insert {ssh} # ssh\n' 'insert block;' 'publish # done; delete r1'")
+      == CommandResult { stdout: "published v1, inserting r1 to r2\n" }
+    expect run_command("fw 'list # all of them' --from-beginning").stdout
+      == lines(["v1: 2 rules", "1 r1 {ssh}", "2 r2 block from any to any port any"])
+
+    // Standard input may have blank lines.
+    expect ok("# tidy up\n\n \ndelete r2; publish # a mistake\nrestore v1\nrestore v1\nlist")
+      == lines([
+        "published v2",
+        "published v3, inserting r3",
+        "published v4, inserting r4",
+        "v4: 2 rules",
+        "1 r1 {ssh}",
+        "2 r4 block from any to any port any",
+      ])
+  })
+}
