@@ -49,3 +49,38 @@ test "a comment may end within its word, or be in the last one" with scenarios {
       ])
   })
 }
+
+table Piece | typed: Str {
+  statement | "list;"
+  comment   | "#"
+  new_line  | "\n"
+  crlf      | "\r\n"
+  space     | " "
+  tab       | "\t"
+}
+
+type Word = List<Piece> where it.size <= 4
+type Words = List<Word> where 1 <= it.size <= 3
+
+test "a run that isn't refused does all that each of its words does alone" (drawn: Words)
+    with scenarios {
+  with_store(() => {
+    words = drawn.map(word => word.map(piece => "{piece.typed}").join(""))
+    var expected = CommandResult {}
+    for index, word in words {
+      alone = ok(word)
+      expected.stdout += alone
+      if index + 1 < words.size and ok("{word} list") == alone {
+        expected = open_comment(index + 1)
+        break
+      }
+    }
+
+    if drawn.find_where(word => not word.has(:statement) and not word.has(:comment))
+        is some(index) {
+      expected = empty_word(index + 1)
+    }
+
+    expect run_command("fw '{words.join("' '")}'", input: "list\n") == expected
+  })
+}
