@@ -23,8 +23,11 @@
 12. In the version that a restore publishes, `match` gives every packet the same action as at WHEN,
     or no rule where there was none.
 13. A restore is published whole or not at all, and the versions before it stay as they were.
+14. A comment never hides a later argument.
 
 ## Other rules that a user would notice
+- The WORDs are checked before the store is looked at. An empty one is reported before an open
+  comment, wherever each stands.
 - A query sees only what's published, and not its own run's gathered changes.
 - A change set is checked when it's published, against the rules as they are then. It's also refused
   if it refers to a rule that it has itself deleted, or moves a rule next to itself.

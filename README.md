@@ -9,7 +9,8 @@ how they stood at any past version or time. It's written in Stet. To build it:
 `rulehist STORE [WORD...]` runs the statements on its command line, or else those on standard input,
 against the folder STORE. A semicolon or a new line ends a statement, and `#` starts a comment.
 Lines may end in CR LF, but a line with anything but blanks after a carriage return is malformed,
-and none of it runs.
+and none of it runs. WORDs are joined with spaces. If one is empty or only blanks, or ends inside a
+comment while another follows, the command line is malformed, and no statement runs.
 
     $ rulehist fw init
     $ rulehist fw 'insert block; insert allow from 10.0.0.0/8 port 22 before new1; publish'

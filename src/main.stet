@@ -7,6 +7,7 @@ import ./rule_set { Refusal }
 import ./session { Session }
 import ./span { Backwards }
 import ./store { Store }
+import ./words
 
 // Keeps the history of a firewall's rules in the folder STORE. It runs the statements in WORD...,
 // or else those on standard input. A semicolon or a new line ends a statement.
@@ -57,12 +58,12 @@ claim never uses files except [files.read, io.lock, Store.create, Store.publish,
 // `line_number` follows standard input, for an error's message.
 fn run(options: Options, edit line_number: Int?) {
   store = Store { folder: options.store.path(), baseline_interval: options.baseline_every }
-  words = options.words
-  if words is ["init"] { return store.create() }
+  statements = words.join(options.words)
+  if options.words is ["init"] { return store.create() }
   _ = store.view()  // A wrong folder is reported before the user types anything.
 
   var session = Session.new(store, options.from_beginning)
-  if words.is_empty() {
+  if options.words.is_empty() {
     io.each_stdin_line(line => {
       line_number = (line_number else 0) + 1
       session.run_line(line.utf8_lossy())
@@ -70,7 +71,7 @@ fn run(options: Options, edit line_number: Int?) {
 
     line_number = none
   } else {
-    for line in words.join(" ").lines() { session.run_line(line) }
+    for line in statements.lines() { session.run_line(line) }
   }
 
   session.finish()
@@ -91,6 +92,7 @@ fn main() -> u8 {
   run(options, edit line_number) catch failure {
     (exit, message): (Exit, Text) = match failure {
       SyntaxError(e) => (:misspelled, "{e}")
+      words.Problem(e) => (:misspelled, "{e}")
       Refusal(e) => (:refused, "the change set is refused: {e}")
       NoSuchRule(e) => (:refused, "there is no rule r{e.id}")
       Backwards(e) => (:refused, "the span is backwards: v{e.first} is later than v{e.last}")
