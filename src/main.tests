@@ -1,7 +1,7 @@
 import time
 import server/scenarios { CommandResult, move_clock, run_command, start_command, wait }
 import server/scenarios { main_host, read_file, read_file_bytes, remove_file, write_file }
-import ./commands { failure, lines, ok }
+import ./commands { copy_folder, failure, files_in, lines, ok }
 
 const ssh = "allow from 10.0.0.0/8 to any port 22"
 const web = "allow from any to 192.0.2.10 port 80-443"
@@ -379,14 +379,6 @@ test "a store in the first format has the same history, and takes publications" 
   })
 }
 
-fn files_in(folder: Str) -> List<(Text, List<u8>?)> {
-  names = main_host().edit_disk(disk => disk.files.keys())
-  names
-    .filter(name => name.starts_with("{folder}/"))
-    .sorted()
-    .map(name => (name, read_file_bytes(name)))
-}
-
 fn make_store(folder: Str, action: Str, options: Str) {
   expect run_command("{folder} init") == CommandResult {}
   statements = "insert {action} port 22; publish; insert {action} port 23; publish"
@@ -437,10 +429,7 @@ test "a store in the first format and a later one don't take each other's logs" 
 test "a store that's copied whole works as before" with scenarios {
   scenarios.run(main, autostart: false, () => {
     make_store("a", "block", "--baseline-every 2")
-    for (name, contents) in files_in("a") {
-      write_file("fw/{name.trim_prefix("a/")}", contents else panic("no file"))
-    }
-
+    copy_folder("a", "fw")
     expect ok("list at v1; list") == run_command("a 'list at v1; list'").stdout
     expect ok("delete r1; publish; verify")
       == lines(["published v3", "verified the log up to v3, and 1 baseline"])
