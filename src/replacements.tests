@@ -1,8 +1,9 @@
 // Somebody puts another folder in the store's place while a run is under way.
+import file_details
 import io
 import sim
-import server/scenarios { CommandResult, main_host, run_command }
-import ./commands { copy_folder, lines, ok }
+import server/scenarios { CommandResult, main_host, run_command, write_file }
+import ./commands { copy_folder, files_in, lines, ok }
 import ./main
 
 // This is more file operations than one run makes.
@@ -42,5 +43,82 @@ test "a restore doesn't erase the versions of a newer copy that's put in place m
     if swapped is none { return }
     expect ok("versions").starts_with(history)
     expect ok("list at v3") == lines(["v3: 1 rule", "1 r2 block from any to any port any"])
+  })
+}
+
+table Run | arguments: Str {
+  init    | "init"
+  publish | "--baseline-every 1 'delete r1; publish'"
+  restore | "restore v0"
+  query   | "--from-beginning compare v1 latest"
+  verify  | "verify"
+}
+
+type Replacement = newer_copy | unrelated | no_store
+
+// Makes the folders `first` and `second`. Each has a half-saved file, for a publication to remove.
+fn make_folders(first: Str, second: Str, run: Run, replacement: Replacement) {
+  expect run_command("seed init") == CommandResult {}
+  _ = ok_in("seed", "insert allow port 1; publish")
+  if run is not :init { copy_folder("seed", first) }
+  match replacement {
+    :newer_copy => copy_folder("seed", second)
+    :unrelated => expect run_command("{second} init") == CommandResult {}
+    :no_store => {}
+  }
+
+  if replacement is not :no_store {
+    _ = ok_in(second, "insert block port 2; publish; insert block port 3; publish")
+  }
+
+  for folder in [first, second] {
+    write_file("{folder}/.head.0123456789abcdef.saving~", "half")
+  }
+}
+
+// What a run printed, and what it left in a folder.
+data Effect { outcome: CommandResult, names: List<Text>, answers: CommandResult }
+
+fn effect_on(folder: Str, outcome: CommandResult) -> Effect {
+  answers = run_command("{folder} 'changes v0 latest brief; verify'")
+  Effect { outcome, names: files_in(folder).map(file => file.0), answers }
+}
+
+fn undisturbed_effect(folder: Str, run: Run) -> Effect {
+  copy_folder(folder, "{folder}-copy")
+  effect_on("{folder}-copy", run_command("{folder}-copy {run.arguments}"))
+}
+
+fn link_to(folder: Path) {
+  main_host().run_function(() => {
+    io.remove("fw")
+    file_details.make_symlink(folder, "fw")
+  })
+}
+
+test "whenever its folder is replaced, a statement acts wholly on one and leaves the other alone"
+    with scenarios {
+  set_time_limit(120s)
+  scenarios.run(main.main, autostart: false, () => {
+    (run, replacement, is_link) = (each(Run.all), each(Replacement.all), each(false, true))
+    first = if is_link { "old" } else { "fw" }
+    make_folders(first, "new", run, replacement)
+    if is_link { link_to("old") }
+    (old_files, new_files) = (files_in(first), files_in("new"))
+    (on_old, on_new) = (undisturbed_effect(first, run), undisturbed_effect("new", run))
+
+    operation = each(1..=last_operation)
+    (outcome, swapped) = sim.pause_at_file_operation(
+      operation,
+      5s,
+      () => run_command("fw {run.arguments}"),
+      _ => if is_link { link_to("new") } else { swap_folders() },
+    )
+
+    if operation == last_operation { expect swapped is none }  // So no operation was left out.
+    if swapped is none { return }
+    second = if is_link { "new" } else { "fw" }
+    expect (files_in(second) == new_files and effect_on("old", outcome) == on_old)
+      or (files_in("old") == old_files and effect_on(second, outcome) == on_new)
   })
 }
