@@ -24,6 +24,7 @@
     or no rule where there was none.
 13. A restore is published whole or not at all, and the versions before it stay as they were.
 14. A comment never hides a later argument.
+15. A run never changes a folder that it didn't read.
 
 ## Other rules that a user would notice
 - The WORDs are checked before the store is looked at. An empty one is reported before an open
@@ -66,6 +67,10 @@
   even if there's then nothing to restore.
 - `--from-beginning` makes `restore` read WHEN without baselines. It reads the latest version as any
   publication does.
+- A publication opens the folder before it waits for the lock. If the folder is moved aside during
+  that wait, the publication goes into the moved one, with no warning.
+- A store's files may be symbolic links to other places in its folder. If such a folder is moved
+  while a statement runs, that may fail.
 - A baseline that can't be saved gets a warning, and the publication goes ahead.
 - A whole baseline that the head doesn't list is a leftover, even if it's a copy from another store.
   If a leftover can't be removed, or a file that's named like one can't be read, the publication

@@ -147,6 +147,11 @@ that warning. The limit is that a wrong clock shows only once a publication find
 reading, and `baseline-N` is a full copy of version N. All have checksums. To back up a store that's
 in use, hold its lock, as in `flock -s fw cp -a fw backup`, and restore all of its files together.
 
+You may move the folder aside and put another in its place, or point a link elsewhere, at any time.
+A statement that's under way keeps to the folder that it opened, so a publication goes wholly into
+the one that you moved, or fails. To overwrite files within a folder that's in use, hold its lock
+with `flock fw`.
+
 `init` gives a store a random id, which its head, publications and baselines all carry, so it can be
 moved or copied whole. With another store's log, statements exit with 3 and change nothing. The
 limit is that copies of one store aren't told apart, and nor are stores that were made before there
@@ -168,9 +173,8 @@ they took up to 0.7 s, and `verify` took 9 s.
 ## What's proved
 These are about the statements that finish. It isn't proved that the program never panics or hangs.
 
-The proofs about the history suppose that nothing else changes or replaces the store's folder while
-a statement runs. The program doesn't check that: **a folder that's put in its place during a
-publication can lose published versions** (see REVIEWS.md).
+The proofs about the history suppose that nothing else changes the files in the store's folder while
+a statement runs.
 
 **Queries**
 - A version or a time loads the rules that stood then, just as a replay from the beginning makes
@@ -216,6 +220,8 @@ publication can lose published versions** (see REVIEWS.md).
   undamaged history undamaged, with its earlier versions unchanged. That's proved for one
   publication at a time. That the files then keep that history from run to run, through a crash too,
   is only tested.
+- A publication opens one folder, and writes nothing by a path. That it reads from that same folder,
+  and that `init` and queries keep to one too, is only tested.
 - A publication is acknowledged only after the log has been synced and then the head has been saved.
   Only `init`, `publish` and `restore` write.
 - If the head is an older copy that lacks two or more of the publications in a sound, readable log,
@@ -234,6 +240,7 @@ publication can lose published versions** (see REVIEWS.md).
   and that the next publication erases what an unpublished one wrote.
 - Users who act at the same time, and that a query for a past time gives the same answer during a
   publication as after it.
+- Replacing the folder, by a rename or a link, before each of a statement's file operations.
 - That damaged files are noticed: changed at random, cut short, or with right checksums and a wrong
   sequence of versions.
 - That traces, the rules that `compare` calls moved, and what `match` and `list where` print, agree

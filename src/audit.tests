@@ -129,19 +129,20 @@ test "an audit agrees with match, from baselines or from the beginning" (
 ) {
   fw = Store { folder: "fw", baseline_interval: interval }
   fw.create()
-  var versions: List<history.Snapshot> = [fw.view().snapshot(:latest)]
+  opened = fw.open()
+  var versions: List<history.Snapshot> = [opened.view().snapshot(:latest)]
   insertions = opening.map(((action, traffic)) => Step.insert(action, traffic, 0))
   for change_set in [insertions] + steps.chunks(size).map(chunk => copy chunk) {
     if change_set.is_empty() { continue }
     var ids = versions[versions.size - 1].rules.entries.map(entry => entry.id)
     _ = fw.publish(change_set.map(step => step.change(edit ids)))
-    versions.push(fw.view().snapshot(:latest))
+    versions.push(opened.view().snapshot(:latest))
   }
 
   first = min(skipped.0, versions.size) - 1
   last = max(first, versions.size - skipped.1)
   for filter in [asked.1.parts(asked.0), Parts {}] {
-    for view in [fw.view(), fw.view().without_baselines()] {
+    for view in [opened.view(), opened.view().without_baselines()] {
       var walk = Span.new(view, view.advance(view.beginning(), :version(first)), last)
       expect stretches(edit walk, filter) == plain_stretches(versions[first..last + 1], filter)
     }

@@ -1,6 +1,7 @@
 import cli
 import io
 import system
+import ./folder { Folder }
 import ./language { SyntaxError }
 import ./rule_history { NoSuchRule }
 import ./rule_set { Refusal }
@@ -53,14 +54,14 @@ table Exit    | code: u8 {
 }
 
 // Only `init`, `publish` and `restore` write.
-claim never uses files except [files.read, io.lock, Store.create, Store.publish, Store.restore]
+claim never uses files except [files.read, Folder.lock, Store.create, Store.publish, Store.restore]
 
 // `line_number` follows standard input, for an error's message.
 fn run(options: Options, edit line_number: Int?) {
   store = Store { folder: options.store.path(), baseline_interval: options.baseline_every }
   statements = words.join(options.words)
   if options.words is ["init"] { return store.create() }
-  _ = store.view()  // A wrong folder is reported before the user types anything.
+  _ = store.open().view()  // A wrong folder is reported before the user types anything.
 
   var session = Session.new(store, options.from_beginning)
   if options.words.is_empty() {

@@ -1,3 +1,5 @@
+import file_details
+import io
 import time
 import server/scenarios { CommandResult, move_clock, run_command, start_command, wait }
 import server/scenarios { main_host, read_file, read_file_bytes, remove_file, write_file }
@@ -433,5 +435,23 @@ test "a store that's copied whole works as before" with scenarios {
     expect ok("list at v1; list") == run_command("a 'list at v1; list'").stdout
     expect ok("delete r1; publish; verify")
       == lines(["published v3", "verified the log up to v3, and 1 baseline"])
+  })
+}
+
+test "a store's files may be links to other places in its folder" with scenarios {
+  scenarios.run(main, autostart: false, () => {
+    make_store("fw", "block", "--baseline-every 2")
+    main_host().run_function(() => {
+      io.make_folders("fw/kept")
+      folder = io.Folder.open_to_edit("fw")
+      for name in ["head", "log", "baseline-2"] {
+        io.rename("fw/{name}", "fw/kept/{name}")
+        file_details.make_symlink_below(folder, name, "kept/{name}")
+      }
+    })
+
+    expect ok("delete r1; publish; verify")
+      == lines(["published v3", "verified the log up to v3, and 1 baseline"])
+    expect run_command("fw/kept verify").stdout == ok("verify")
   })
 }

@@ -59,7 +59,7 @@ fn store_with(rules: [(Action, Traffic)]) -> Store {
 
 fn ask(fw: Store, words: Str) -> List<Text> {
   [:query(query)] = language.parse_line(words) else panic("not a query")
-  answer(fw.view(), query).lines().map(line => "{line}")
+  answer(fw.open().view(), query).lines().map(line => "{line}")
 }
 
 test "match shows the first rule that covers the packet" (

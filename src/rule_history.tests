@@ -38,7 +38,8 @@ test "a trace agrees with the model, from baselines or from the beginning" (
     state = next
   }
 
-  for view in [fw.view(), fw.view().without_baselines()] {
+  opened = fw.open()
+  for view in [opened.view(), opened.view().without_baselines()] {
     if traced > state.ids_used {
       expect events(view, traced) fails NoSuchRule { .. }
     } else {
@@ -66,9 +67,10 @@ test "a span's events are the traces of all the rules that pass the filter" (
 
   first = min(skipped.0, states.size) - 1
   last = max(first, states.size - skipped.1)
+  opened = fw.open()
   var expected = List<Event>()
   for id in 1..=states[last].ids_used {
-    for event in events(fw.view(), id) {
+    for event in events(opened.view(), id) {
       version = event.stamp.version
       is_kept = (states[version - 1].rows + states[version].rows).any(row => {
         row.id == id and (action else row.action) == row.action and (port else row.port) == row.port
@@ -81,7 +83,7 @@ test "a span's events are the traces of all the rules that pass the filter" (
   }
 
   filter = Parts { action, ports: port.map(only => Ports { low: u16(only), high: u16(only) }) }
-  for view in [fw.view(), fw.view().without_baselines()] {
+  for view in [opened.view(), opened.view().without_baselines()] {
     var walk = Span.new(view, view.advance(view.beginning(), :version(first)), last)
     expect events_in(edit walk, filter) == expected.sorted_by(event => event.stamp.version)
   }

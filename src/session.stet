@@ -1,11 +1,12 @@
 // One user's run of statements. The change set being gathered is only in memory, so it vanishes
 // with the process, and no lock is held while it's gathered.
 import io
+import ./folder { Folder }
 import ./history { AsOf }
-import ./language { Statement }
+import ./language { Query, Statement }
 import ./queries
 import ./rule_set { Change }
-import ./store { Receipt, Store, View }
+import ./store { Receipt, Store }
 import ./warning
 
 pub type Session { store: Store, is_from_beginning: Bool, pending: List<Change> = [] }
@@ -33,7 +34,7 @@ fn Session.run(edit self, statement: Statement) {
   // Only `publish` and `restore` write, so gathering changes and asking questions leave no trace.
   claim if statement is not :publish { Store.publish never called }
   claim before Store.restore(_, as_of, _) { statement == :restore(as_of) }
-  claim never uses files except [files.read, io.lock, Store.publish, Store.restore]
+  claim never uses files except [files.read, Folder.lock, Store.publish, Store.restore]
 
   // A restore neither drops gathered changes nor slips in under them.
   claim if not (old @pending).is_empty() { Store.restore never called }
@@ -53,13 +54,14 @@ fn Session.run(edit self, statement: Statement) {
     :publish => @publish()
     :discard => @pending.clear()
     :restore(as_of) => @restore(as_of)
-    :query(query) => io.write_stdout(queries.answer(@view(), query))
+    :query(query) => io.write_stdout(@answer(query))
   }
 }
 
-fn Session.view(self) -> View {
-  view = @store.view()
-  if @is_from_beginning { view.without_baselines() } else { view }
+fn Session.answer(self, query: Query) -> Text {
+  opened = @store.open()
+  view = opened.view()
+  queries.answer(if @is_from_beginning { view.without_baselines() } else { view }, query)
 }
 
 fn Session.publish(edit self) {

@@ -13,14 +13,15 @@
 // any other, along with the half-saved files that a crash leaves. A baseline gets its name only
 // once it's whole, so anything else by such a name is the user's. The head, each publication and
 // each baseline name their store in their stamps, so another store's files never pass for its own.
+// A statement opens the folder once, and keeps to it even if another is put in its place.
 part store_spec
 
 import bytes { Bytes }
 import clock { random_id }
-import file_changes
 import file_trees
 import io
 import ./difference
+import ./folder { Folder }
 import ./frame
 import ./history { AsOf, OutOfSequence, Publication, Snapshot, Stamp, StoreId, Version }
 import ./lags { Lags }
@@ -50,8 +51,11 @@ pub type Problem =
   | damaged_baseline(Version)
   | unconfirmed(Version, io.Error)
 
+// A store whose folder is held open for a query.
+pub type OpenStore { folder: Folder }
+
 // The history as it stood when it was opened.
-pub type View { store: Store, head: Head }
+pub type View { folder: read Folder, head: Head }
 
 // Reads the publications between two marks.
 pub type LogReader { file: io.File, read: Mark, end: Mark }
@@ -68,20 +72,21 @@ pub data Receipt { version: Version, first_new_id: Id, next_id: Id, was_clock_be
 
 pub fn Store.create(self) {
   io.make_folders(@folder)
-  _lock = io.lock("{@folder}/")
+  folder = Folder.open_to_edit(@folder)
+  _lock = folder.lock(is_shared: false)
 
   // An empty store keeps its id, which an interrupted publication may have written to the log.
-  head = if io.exists(@head_path()) {
-    @read_view().head
-  } else if @has_remains() {
+  head = if folder.stat(head_name) is not none {
+    read_view(folder).head
+  } else if has_remains(folder) {
     fail Problem.not_empty
   } else {
     empty_head(random_id(Int.max_value()))
   }
 
   if head != empty_head(head.store()) { fail Problem.not_empty }
-  _ = io.open_to_write(@log_path())
-  @save_head(head)
+  folder.make_file(log_name)
+  save_head(folder, head)
 }
 
 fn empty_head(store: StoreId?) -> Head { Head { latest: origin(store) } }
@@ -93,26 +98,34 @@ fn Head.store(self) -> StoreId? { @latest.stamp.store }
 
 // Whether a folder with no head has some of a history. An empty log isn't that, since it's what an
 // interrupted creation leaves.
-fn Store.has_remains(self) -> Bool {
-  (io.stat(@log_path()) is some(log) and log.size > 0)
-    or io.list_names(@folder).any(name => baseline_version(name) is not none)
+fn has_remains(folder: Folder) -> Bool {
+  (folder.stat(log_name) is some(log) and log.size > 0)
+    or folder.list_names().any(name => baseline_version(name) is not none)
+}
+
+pub fn Store.open(self) -> OpenStore {
+  folder = Folder.open_to_read(@folder) catch io.Error { reason: :missing, .. } {
+    fail Problem.not_a_store
+  }
+
+  OpenStore { folder }
 }
 
 // This waits for a publication that's under way, which has its time already. Otherwise a query for
 // that time could give one answer now and another later.
-pub fn Store.view(self) -> View {
-  claim before Store.read_view(_) { Store.lock returned _ }
+pub fn OpenStore.view(self) -> View {
+  claim before read_view(_) { Folder.lock returned _ }
   claim if succeeds {
-    any Store.read_view(_) returned view { result.head == view.head }
+    any read_view(_) returned view { result.head == view.head }
   }
 
-  _lock = @lock(is_shared: true)
-  @read_view()
+  _lock = @folder.lock(is_shared: true)
+  read_view(@folder)
 }
 
 // Checks the changes against the latest rules, and makes them the next version.
 pub fn Store.publish(self, changes: [Change]) -> Receipt {
-  claim before Store.append(_, _, written) { written.changes == changes }
+  claim before append_to_log(_, _, written) { written.changes == changes }
   claim Store.commit.calls.size <= 1
   claim if succeeds { Store.commit returned result }
   claim never uses files except [Store.commit]
@@ -132,15 +145,31 @@ pub fn Store.restore(self, as_of: AsOf, is_from_beginning: Bool = false) -> Rece
 
 // Every publication goes through here, so a restore is as safe from crashes and other users as any.
 fn Store.commit(self, request: Request) -> Receipt {
+  // It opens one folder, and writes nothing by a path, so it can't change any other.
+  claim io.Folder.open_to_edit.calls.size <= 1 and io.Folder.open_to_read never called
+  claim never uses files except [
+    files.read,
+    io.Folder.open_to_edit,
+    io.Folder.lock,
+    io.Folder.open_appender,
+    io.Folder.save,
+    io.Folder.save_new,
+    io.Folder.remove,
+    io.Folder.sync,
+    io.Appender.cut_to,
+    io.Appender.add,
+    io.Appender.sync,
+  ]
+
   // It keeps everyone else out before it looks at the history or the clock.
-  claim before Store.read_view(_) { Store.lock(is_shared: false) returned _ }
-  claim before Clock.now() { Store.lock(is_shared: false) returned _ }
+  claim before read_view(_) { Folder.lock(is_shared: false) returned _ }
+  claim before Clock.now() { Folder.lock(is_shared: false) returned _ }
 
   // The version's time comes from the clock.
   claim before Stamp.next(_, time) { Clock.now() returned time }
 
   // A clock that's behind has its reading logged, and that's just when the user is told of it.
-  claim before Store.append(_, _, written) {
+  claim before append_to_log(_, _, written) {
     any Stamp.next(previous, time) returned _ {
       if time < previous.time {
         written.clock_reading == time
@@ -151,42 +180,39 @@ fn Store.commit(self, request: Request) -> Receipt {
   }
 
   claim if succeeds {
-    any Store.append(_, _, written) returned _ {
+    any append_to_log(_, _, written) returned _ {
       result.was_clock_behind == (written.clock_reading is not none)
     }
   }
 
   // Nothing is written for a change set that's refused.
-  claim before Store.remove_leftovers(_, head) {
-    (any Store.read_view(_) returned view { view.head == head })
+  claim before remove_leftovers(_, head) {
+    (any read_view(_) returned view { view.head == head })
       and any Snapshot.after(_, accepted) returned _ {
         request.is_met_by(accepted.changes) and Stamp.next returned accepted.stamp
       }
   }
 
-  claim before Store.append(_, _, written) { Snapshot.after(_, written) returned _ }
-  claim before Store.try_save_baseline(_, saved) {
-    last Snapshot.after returned next and next == saved
-  }
+  claim before append_to_log(_, _, written) { Snapshot.after(_, written) returned _ }
+  claim before try_save_baseline(_, saved) { last Snapshot.after returned next and next == saved }
 
   // What it logs is this change set, after the latest version, and any baseline is what that gives.
   // The new head adds just those. So the files hold a history again (see `publishing_extends`).
-  claim before Store.append(_, latest, written) {
-    request.is_met_by(written.changes)
-      and any Store.read_view(_) returned view {
-        latest == view.head.latest and every past: Past {
-          if view.has_read(past) {
-            last Snapshot.after returned next
-              and past.snapshots[past.latest()].leads_to(written, next)
-          }
+  claim before append_to_log(_, latest, written) {
+    request.is_met_by(written.changes) and any read_view(_) returned view {
+      latest == view.head.latest and every past: Past {
+        if view.has_read(past) {
+          last Snapshot.after returned next
+            and past.snapshots[past.latest()].leads_to(written, next)
         }
       }
+    }
   }
 
   // For a restore, that next version has the rules that stood then.
-  claim before Store.append(_, _, _) {
+  claim before append_to_log(_, _, _) {
     if request is :restore(as_of, _) {
-      any Store.read_view(_) returned view {
+      any read_view(_) returned view {
         every past: Past {
           if view.has_read(past) {
             last Snapshot.after returned next and past.is_restored_by(next.rules, as_of)
@@ -196,35 +222,40 @@ fn Store.commit(self, request: Request) -> Receipt {
     }
   }
 
-  claim before Store.save_head(_, head) {
-    any Store.read_view(_) returned view {
-      any Store.append(_, _, written) returned log_size {
+  claim before save_head(_, head) {
+    any read_view(_) returned view {
+      any append_to_log(_, _, written) returned log_size {
         head.extends(view.head, Mark { stamp: written.stamp, log_size })
           and head.lags == view.head.lags.after(written)
-          and (head.baselines == view.head.baselines or Store.try_save_baseline returned true)
+          and (head.baselines == view.head.baselines or try_save_baseline returned true)
       }
     }
   }
 
-  claim Store.append.calls.size <= 1
+  claim append_to_log.calls.size <= 1
   claim if succeeds {
-    any Store.save_head(_, head) returned _ { result.version == head.latest.stamp.version }
+    any save_head(_, head) returned _ { result.version == head.latest.stamp.version }
   }
 
   // The head is replaced only once the log is synced, and there's no receipt until both are done.
-  claim before Store.save_head(_, _) { Store.append returned _ }
-  claim if succeeds { Store.save_head returned _ }
+  claim before save_head(_, _) { append_to_log returned _ }
+  claim if succeeds { save_head returned _ }
   claim never uses files except [
     files.read,
-    io.lock,
-    Store.remove_leftovers,
-    Store.append,
-    Store.try_save_baseline,
-    Store.save_head,
+    Folder.open_to_edit,
+    Folder.lock,
+    remove_leftovers,
+    append_to_log,
+    try_save_baseline,
+    save_head,
   ]
 
-  _lock = @lock(is_shared: false)
-  view = @read_view()
+  folder = Folder.open_to_edit(@folder) catch io.Error { reason: :missing, .. } {
+    fail Problem.not_a_store
+  }
+
+  _lock = folder.lock(is_shared: false)
+  view = read_view(folder)
   Replay { snapshot: previous, changes_replayed, .. } = take view.advance(view.beginning(), :latest)
   first_new_id = previous.rules.next_id
   (changes, wanted) = view.plan(request, previous.rules)
@@ -238,16 +269,20 @@ fn Store.commit(self, request: Request) -> Receipt {
   }
 
   // A leftover is never read, so it needn't hold up a publication. The next one tries again.
-  @remove_leftovers(view.head) catch e { warn_of_leftover(e) }
+  remove_leftovers(folder, view.head) catch e { warn_of_leftover(e) }
 
   var head = copy view.head
-  head.latest = Mark { stamp: next.stamp, log_size: @append(head.latest, publication) }
+  head.latest = Mark {
+    stamp: next.stamp,
+    log_size: append_to_log(folder, head.latest, publication),
+  }
+
   head.lags = (take head.lags).after(publication)
   is_due = @is_baseline_due(changes_replayed + changes.size, next.rules.entries.size)
-  if is_due and @try_save_baseline(next) { head.baselines.push(head.latest) }
+  if is_due and try_save_baseline(folder, next) { head.baselines.push(head.latest) }
 
   version = next.stamp.version
-  @save_head(head) catch e { fail Problem.unconfirmed(version, e) }
+  save_head(folder, head) catch e { fail Problem.unconfirmed(version, e) }
   Receipt {
     version,
     first_new_id,
@@ -283,38 +318,30 @@ fn Store.is_baseline_due(self, changes_since: Int, rule_count: Size) -> Bool {
   changes_since >= (@baseline_interval else max(1000, rule_count / 10))
 }
 
-fn Store.lock(self, is_shared: Bool) -> io.Lock {
-  claim if succeeds { io.lock(shared: is_shared) returned _ }
-
-  io.lock("{@folder}/", shared: is_shared) catch io.Error { reason: :missing, .. } {
-    fail Problem.not_a_store
-  }
-}
-
-fn Store.read_view(self) -> View {
+fn read_view(folder: Folder) -> View {
   claim if succeeds {
-    result.store.folder == @folder and any io.read(path, _) returned saved {
-      path == @head_path() and every head: Head {
+    any Folder.read(_, name) returned saved {
+      name == head_name and every head: Head {
         if frame.holds(saved, head) { result.head == head }
       }
     }
   }
 
-  claim if succeeds { Store.check_log(latest: result.head.latest) returned _ }
+  claim if succeeds { check_log(latest: result.head.latest) returned _ }
 
-  saved = io.read(@head_path()) catch io.Error { reason: :missing, .. } {
-    fail if @has_remains() { Problem.damaged_head } else { Problem.not_a_store }
+  saved = folder.read(head_name) catch io.Error { reason: :missing, .. } {
+    fail if has_remains(folder) { Problem.damaged_head } else { Problem.not_a_store }
   }
 
   record = frame.unwrap(saved) else fail Problem.damaged_head
   head = bytes.try_decode<Head>(record) else fail Problem.damaged_head
-  @check_log(head.latest)
-  View { store: self, head }
+  check_log(folder, head.latest)
+  View { folder, head }
 }
 
 // Checks that the log goes with the head. A head from an older backup would hide acknowledged
 // publications, and then have them cut off. The caller has the lock, so the log isn't growing.
-fn Store.check_log(self, latest: Mark) {
+fn check_log(folder: Folder, latest: Mark) {
   claim never uses files except [files.read]
 
   // If the log can be opened, it passes only a head that lacks at most one of its publications.
@@ -322,14 +349,14 @@ fn Store.check_log(self, latest: Mark) {
     if succeeds
         and past.is_replay()
         and past.has(latest)
-        and io.holds(@log_path().display(), past.log)
-        and not io.open failed {
+        and io.holds(folder.name_of(log_name), past.log)
+        and not Folder.open failed {
       past.latest() <= latest.stamp.version + 1
     }
   }
 
   // A missing log is reported by whatever needs it.
-  log = io.open(@log_path()) catch io.Error { reason: :missing, .. } { return }
+  log = folder.open(log_name) catch io.Error { reason: :missing, .. } { return }
   size = log.size()
 
   // A statement may need nothing else from the log, so reading its first publication is what finds
@@ -359,23 +386,22 @@ fn first_stamp(log: io.File, log_size: Size) -> Stamp? {
 }
 
 // Returns the log's new size, once the publication is on the disk.
-fn Store.append(self, latest: Mark, publication: Publication) -> Size {
+fn append_to_log(folder: Folder, latest: Mark, publication: Publication) -> Size {
   // It cuts off only what's past the last publication.
   claim before io.Appender.cut_to(_, size) { size == latest.log_size }
+  claim before Folder.open_appender(_, name) { name == log_name }
   claim before io.Appender.sync(_) { io.Appender.add returned _ }
   claim if succeeds {
     any io.Appender.sync(log) returned _ {
-      log.file.name == @log_path().display()
-        and frame.holds(log.added, publication)
-        and result == log.size == latest.log_size + log.added.size
+      frame.holds(log.added, publication) and result == log.size == latest.log_size + log.added.size
     }
   }
 
   // The last publication may have been killed before its head was durable. A power cut could then
   // leave the log two publications ahead of the head.
-  io.sync(@folder)
+  folder.sync()
 
-  var log = io.open_appender(@log_path())
+  var log = folder.open_appender(log_name)
   if log.size < latest.log_size { fail Problem.damaged_log(latest.stamp.version) }
   log.cut_to(latest.log_size)
   log.add(frame.wrap(bytes.encode(publication)))
@@ -383,17 +409,17 @@ fn Store.append(self, latest: Mark, publication: Publication) -> Size {
   log.size
 }
 
-fn Store.save_head(self, head: Head) {
-  claim if succeeds { io.save(durable: true) returned _ }
-  claim before io.save(path, saved, _) { path == @head_path() and frame.holds(saved, head) }
+fn save_head(folder: Folder, head: Head) {
+  claim if succeeds { Folder.save returned _ }
+  claim before Folder.save(_, name, saved) { name == head_name and frame.holds(saved, head) }
 
-  io.save(@head_path(), frame.wrap(bytes.encode(head)))
+  folder.save(head_name, frame.wrap(bytes.encode(head)))
 }
 
-fn Store.head_path(self) -> Path { "{@folder}/head" }
-fn Store.log_path(self) -> Path { "{@folder}/log" }
+const head_name = "head"
+const log_name = "log"
 
-fn Store.baseline_path(self, version: Version) -> Path { "{@folder}/baseline-{version}" }
+fn baseline_name(version: Version) -> Text { "baseline-{version}" }
 
 fn baseline_version(file_name: Str) -> Version? {
   Version.of(try (try file_name.strip_prefix("baseline-")).to_u64())
@@ -401,50 +427,55 @@ fn baseline_version(file_name: Str) -> Version? {
 
 // Removes the files of publications that were interrupted, which hold rules that may never have
 // been published. The caller has the lock, and makes the removals durable by saving the head.
-fn Store.remove_leftovers(self, head: Head) {
+fn remove_leftovers(folder: Folder, head: Head) {
   // A baseline that the head lists is never removed.
-  claim before Store.remove_baseline(_, version) {
+  claim before remove_baseline(_, version) {
     every mark in head.baselines { mark.stamp.version != version }
   }
 
-  claim never uses files except [files.read, file_changes.remove_temps, Store.remove_baseline]
-
-  names = io.list_names(@folder)
-  if names.any(name => file_trees.is_unfinished(name)) { _ = file_changes.remove_temps(@folder) }
+  claim never uses files except [files.read, remove_if_half_saved, remove_baseline]
 
   listed = Set.of(head.baselines.map(mark => mark.stamp.version))
-  for name in names {
+  for name in folder.list_names() {
+    // A file that can't be read or removed mustn't keep the leftovers after it for good.
+    remove_if_half_saved(folder, name) catch e { warn_of_leftover(e) }
     if baseline_version(name) is some(version) and not listed.has(version) {
-      // A user's file that can't be read mustn't keep the leftovers after it for good.
-      @remove_baseline(version) catch e { warn_of_leftover(e) }
+      remove_baseline(folder, version) catch e { warn_of_leftover(e) }
     }
   }
+}
+
+// Nobody else is saving a head or a baseline, since the caller has the lock.
+fn remove_if_half_saved(folder: Folder, name: Str) {
+  is_ours = name.starts_with(".head.") or name.starts_with(".baseline-")
+  if is_ours and file_trees.is_unfinished(name) { folder.remove(name) }
 }
 
 fn warn_of_leftover(e: io.Error) { warning.print("couldn't remove a leftover file: {e}") }
 
-fn Store.remove_baseline(self, version: Version) {
+fn remove_baseline(folder: Folder, version: Version) {
   // It removes only a file that it has read, and found to be a whole baseline of that version.
-  claim never uses files except [files.read, io.remove]
-  claim before io.remove(removed, _) {
-    removed == @baseline_path(version) and any io.read(path, _) returned saved {
-      path == removed
-        and frame.is_intact(saved)
-        and bytes.try_decode<Snapshot>(saved[frame.header_size..]) is some(snapshot)
-        and snapshot.stamp.version == version
-    }
+  claim never uses files except [files.read, Folder.remove]
+  claim before Folder.remove(_, removed) {
+    removed == baseline_name(version)
+      and any Folder.read(_, name) returned saved {
+        name == removed
+          and frame.is_intact(saved)
+          and bytes.try_decode<Snapshot>(saved[frame.header_size..]) is some(snapshot)
+          and snapshot.stamp.version == version
+      }
   }
 
-  path = @baseline_path(version)
-  if is_one_frame(path) and decode_baseline(io.read(path))?.stamp.version == version {
-    io.remove(path, durable: false)
+  name = baseline_name(version)
+  if is_one_frame(folder, name) and decode_baseline(folder.read(name))?.stamp.version == version {
+    folder.remove(name)
   }
 }
 
 // This goes by the header alone, so that a user's large file isn't read at each publication.
-fn is_one_frame(path: Path) -> Bool {
-  if io.stat(path)?.kind != :file { return false }
-  file = io.open(path)
+fn is_one_frame(folder: Folder, name: Str) -> Bool {
+  if folder.stat(name)?.kind != :file { return false }
+  file = folder.open(name)
   size = file.size()
   file.read_exact(0, frame.header_size) is some(header) and frame.size(header, size) == size
 }
@@ -452,16 +483,17 @@ fn is_one_frame(path: Path) -> Bool {
 fn decode_baseline(saved: [u8]) -> Snapshot? { bytes.try_decode<Snapshot>(try frame.unwrap(saved)) }
 
 // The publication goes ahead without its baseline, and the next one tries again.
-fn Store.try_save_baseline(self, snapshot: Snapshot) -> Bool {
-  claim if result { io.save_new returned _ }
-  claim before io.save_new(path, saved, _) {
-    path == @baseline_path(snapshot.stamp.version) and frame.holds(saved, snapshot)
+fn try_save_baseline(folder: Folder, snapshot: Snapshot) -> Bool {
+  claim if result { Folder.save_new returned _ }
+  claim before Folder.save_new(_, name, saved) {
+    name == baseline_name(snapshot.stamp.version) and frame.holds(saved, snapshot)
   }
 
   // It replaces nothing. A leftover by that name has been removed already.
-  claim never uses files except [io.save_new]
+  claim never uses files except [Folder.save_new]
 
-  io.save_new(@baseline_path(snapshot.stamp.version), frame.wrap(bytes.encode(snapshot))) catch e {
+  name = baseline_name(snapshot.stamp.version)
+  folder.save_new(name, frame.wrap(bytes.encode(snapshot))) catch e {
     warning.print("couldn't save a baseline: {e}")
     return false
   }
@@ -470,19 +502,19 @@ fn Store.try_save_baseline(self, snapshot: Snapshot) -> Bool {
 }
 
 // Returns none if the file isn't there, since users may remove baselines to save space.
-fn Store.read_baseline(self, stamp: Stamp) -> Snapshot? {
+fn read_baseline(folder: Folder, stamp: Stamp) -> Snapshot? {
   claim if succeeds and result is some(snapshot) { snapshot.stamp == stamp }
   claim every past: Past {
     if succeeds
         and result is some(snapshot)
-        and @has_read_baselines_of(past)
+        and has_read_baselines_of(past)
         and stamp.version < past.snapshots.size
         and past.snapshots[stamp.version].stamp == stamp {
       snapshot == past.snapshots[stamp.version]
     }
   }
 
-  saved = io.read(@baseline_path(stamp.version)) catch io.Error { reason: :missing, .. } {
+  saved = folder.read(baseline_name(stamp.version)) catch io.Error { reason: :missing, .. } {
     return none
   }
 
@@ -495,7 +527,8 @@ fn Store.read_baseline(self, stamp: Stamp) -> Snapshot? {
 // The same history, in which every replay starts from the beginning.
 pub fn View.without_baselines(self) -> View {
   claim result.head.baselines.is_empty() and result.head.latest == @head.latest
-  claim result.store.folder == @store.folder and result.head.lags == @head.lags
+  claim result.folder.name_of(log_name) == @folder.name_of(log_name)
+  claim result.head.lags == @head.lags
 
   View { ..self, head: Head { latest: @head.latest, lags: @head.lags } }
 }
@@ -561,7 +594,7 @@ fn Replay.mark(self) -> Mark { Mark { stamp: @snapshot.stamp, log_size: @log_siz
 // Carries a replay forward to `as_of`, by way of a baseline if there's one in between.
 pub fn View.advance(self, take start: Replay, as_of: AsOf) -> Replay {
   claim never uses files except [files.read]
-  claim if @head.baselines.is_empty() { Store.read_baseline never called }
+  claim if @head.baselines.is_empty() { read_baseline never called }
   claim if succeeds
       and @head.names_one_store()
       and (old start).snapshot.stamp.store == @head.store() {
@@ -588,7 +621,7 @@ pub fn View.advance(self, take start: Replay, as_of: AsOf) -> Replay {
   var replay = @newest_baseline(start.snapshot.stamp.version, as_of) else start
   var log = @log_from(replay.mark())
   while as_of != :version(replay.snapshot.stamp.version) and log.next() is some(publication) {
-    invariant log.end == @head.latest and log.file.name == @store.log_path().display()
+    invariant log.end == @head.latest and log.file.name == @folder.name_of(log_name)
     invariant log.read == replay.mark()
     invariant if @head.names_one_store() and (old start).snapshot.stamp.store == @head.store() {
       replay.snapshot.stamp.store == @head.store()
@@ -622,7 +655,7 @@ fn View.newest_baseline(self, later_than: Version, as_of: AsOf) -> Replay? {
   }
 
   claim every past: Past {
-    if result is some(replay) and @head.describes(past) and @store.has_read_baselines_of(past) {
+    if result is some(replay) and @head.describes(past) and has_read_baselines_of(past) {
       replay.is_part_of(past)
     }
   }
@@ -630,7 +663,7 @@ fn View.newest_baseline(self, later_than: Version, as_of: AsOf) -> Replay? {
   for _, mark in reverse @head.baselines {
     if mark.stamp.version <= later_than { break }
     if not as_of.includes(mark.stamp) { continue }
-    baseline = @store.read_baseline(mark.stamp) catch e {
+    baseline = read_baseline(@folder, mark.stamp) catch e {
       warning.print("skipping a baseline: {e}")
       continue
     }
@@ -648,7 +681,7 @@ pub fn View.verify(self) -> Int {
 
   // If it passes, the head and the baselines agree with the log, whatever they held.
   claim if succeeds {
-    every mark in @head.baselines { Store.read_baseline(stamp: mark.stamp) returned _ }
+    every mark in @head.baselines { read_baseline(stamp: mark.stamp) returned _ }
   }
 
   claim every past: Past {
@@ -674,7 +707,7 @@ pub fn View.verify(self) -> Int {
 
     replay = log_only.advance(replay, :version(mark.stamp.version))
     if replay.mark() != mark { fail Problem.damaged_head }
-    baseline = @store.read_baseline(mark.stamp) else continue
+    baseline = read_baseline(@folder, mark.stamp) else continue
     if baseline != replay.snapshot { fail Problem.damaged_baseline(mark.stamp.version) }
     checked += 1
   }
@@ -691,7 +724,7 @@ fn View.logged_lags(self) -> Lags {
 
   var found = Lags {}, log = @whole_log()
   while log.next() is some(publication) {
-    invariant log.end == @head.latest and log.file.name == @store.log_path().display()
+    invariant log.end == @head.latest and log.file.name == @folder.name_of(log_name)
     invariant every past: Past {
       if @has_read_log_of(past) {
         past.has(log.read) and found.summarize(past.publications, log.read.stamp.version)
@@ -711,7 +744,7 @@ pub fn View.whole_log(self) -> LogReader { @log_from(origin(@head.store())) }
 pub fn View.log_after(self, replay: Replay) -> LogReader { @log_from(replay.mark()) }
 
 fn View.log_from(self, start: Mark) -> LogReader {
-  LogReader { file: io.open(@store.log_path()), read: start, end: @head.latest }
+  LogReader { file: @folder.open(log_name), read: start, end: @head.latest }
 }
 
 pub fn LogReader.next(edit self) -> Publication? {

@@ -13,8 +13,15 @@ fn new_store(baseline_interval: Interval? = none) -> Store {
   store
 }
 
+fn Store.head(self) -> Head {
+  opened = @open()
+  opened.view().head
+}
+
+fn Store.snapshot(self, as_of: AsOf) -> Snapshot { @open().view().snapshot(as_of) }
+
 fn Store.ids(self, as_of: AsOf) -> List<Id> {
-  @view().snapshot(as_of).rules.entries.map(entry => entry.id)
+  @snapshot(as_of).rules.entries.map(entry => entry.id)
 }
 
 test "every version can be read back" {
@@ -86,14 +93,14 @@ test "a first publication that was interrupted doesn't count as a history" {
 test "a folder that isn't a store isn't taken for an empty one" {
   io.make_folders("empty")
   store = Store { folder: each("empty", "missing") }
-  expect store.view() fails Problem.not_a_store
+  expect store.head() fails Problem.not_a_store
   expect store.publish([append]) fails Problem.not_a_store
 }
 
-fn Store.verify(self) -> Int { @view().verify() }
+fn Store.verify(self) -> Int { @open().view().verify() }
 
 fn Store.baseline_versions(self) -> List<Version> {
-  @view().head.baselines.map(mark => mark.stamp.version)
+  @head().baselines.map(mark => mark.stamp.version)
 }
 
 test "a baseline is saved every 1,000 changes, and less often for a large rule set" {
@@ -105,7 +112,8 @@ test "a baseline is saved every 1,000 changes, and less often for a large rule s
 test "a replay starts from the newest baseline that's early enough" {
   store = new_store(3)
   for _ in 0..8 { _ = store.publish([append]) }
-  view = store.view()
+  opened = store.open()
+  view = opened.view()
   expect List.filled_by(9, v => view.advance(view.beginning(), :version(v)).changes_replayed)
     == [0, 1, 2, 0, 1, 2, 0, 1, 2]
   expect view.without_baselines().advance(view.beginning(), :latest).changes_replayed == 8
@@ -158,8 +166,9 @@ test "every version is the model's, from a baseline or from the beginning" (
     }
   }
 
-  quick = store.view()
-  slow = store.view().without_baselines()
+  opened = store.open()
+  quick = opened.view()
+  slow = opened.view().without_baselines()
   for version, expected in models {
     snapshot = slow.snapshot(:version(version))
     expect snapshot.rules.entries.map(entry => (Int(entry.id), "{entry.rule}"))
@@ -213,9 +222,9 @@ test "restores among change sets give the model's versions, and leave the earlie
     }
   }
 
-  expect store.view().latest_version() == models.size - 1 and store.verify() succeeds
+  expect store.head().latest.stamp.version == models.size - 1 and store.verify() succeeds
   for version, expected in models {
-    rules = store.view().snapshot(:version(version)).rules
+    rules = store.snapshot(:version(version)).rules
     expect rules.entries.map(entry => (Int(entry.id), "{entry.rule}"))
       == expected.rows.map(row => (row.id, "{row.rule()}"))
   }
@@ -236,7 +245,7 @@ test "a refused restore writes nothing, and removes no leftover" {
 test "a restore from the beginning reads no baseline of the past version, and keeps them all" {
   store = new_store(1)
   for _ in 0..2 { _ = store.publish([append]) }
-  forge_baseline(Snapshot { stamp: store.view().head.baselines[0].stamp })
+  forge_baseline(Snapshot { stamp: store.head().baselines[0].stamp })
   _ = store.restore(:version(1), is_from_beginning: true)
   expect store.ids(:latest) == [1] and store.baseline_versions() == [1, 2, 3]
 }
@@ -294,7 +303,8 @@ test "an older copy of a file is reported, unless a crash could have left it so"
 test "a replay that goes on from an earlier version ends up the same" {
   store = new_store(3)
   for _ in 0..7 { _ = store.publish([append]) }
-  view = store.view()
+  opened = store.open()
+  view = opened.view()
   first = each(0..=7)
   second = each(first..=7)
   expect view.advance(view.advance(view.beginning(), :version(first)), :version(second)).snapshot
@@ -309,7 +319,7 @@ test "verify finds a baseline that's well formed but wrong" {
   store = new_store(1)
   _ = store.publish([append])
   expect store.verify() == 1
-  forge_baseline(Snapshot { stamp: store.view().head.latest.stamp })
+  forge_baseline(Snapshot { stamp: store.head().latest.stamp })
   expect store.verify() fails Problem.damaged_baseline(1)
 }
 
@@ -317,14 +327,17 @@ test "a history that has lost its head is reported as damaged" {
   store = new_store()
   _ = store.publish([append])
   io.remove("fw/head")
-  expect store.view() fails Problem.damaged_head
+  expect store.head() fails Problem.damaged_head
 }
+
+fn Store.save_head(self, head: Head) { save_head(Folder.open_to_edit(@folder), head) }
 
 // Writes a log whose checksums are all right, and a head that ends where it does.
 fn Store.forge_log(self, publications: [Publication]) {
   var latest = Mark {}
   for publication in publications {
-    latest = Mark { stamp: publication.stamp, log_size: @append(latest, publication) }
+    log_size = append_to_log(Folder.open_to_edit(@folder), latest, publication)
+    latest = Mark { stamp: publication.stamp, log_size }
   }
 
   @save_head(Head { latest })
@@ -340,7 +353,8 @@ test "a publication that's skipped, repeated or back-dated is damage, even with 
   store.forge_log([inserting(1, 10), second, inserting(second.stamp.version + 1, 30)])
 
   // This is how `versions` and `trace` read the log.
-  var log = store.view().whole_log()
+  opened = store.open()
+  var log = opened.view().whole_log()
   expect log.next() == inserting(1, 10)
   expect log.next() fails Problem.damaged_log(2)
 
@@ -358,7 +372,7 @@ test "a logged change set that would be refused is damage" {
 test "a log that doesn't end as its head says is damaged" {
   store = new_store()
   store.forge_log([inserting(1, 10), inserting(2, 20)])
-  end = store.view().head.latest
+  end = store.head().latest
   store.save_head(Head {
     latest: each(
       Mark { ..end, stamp: inserting(2, 21).stamp },
@@ -374,17 +388,18 @@ test "a log that doesn't end as its head says is damaged" {
 test "the log of a copy that went its own way doesn't answer for the version that the head names" {
   store = new_store(1)
   _ = store.publish([append])
-  stamp = Stamp { ..store.view().head.latest.stamp, time: Moment.from_seconds(10) }
+  stamp = Stamp { ..store.head().latest.stamp, time: Moment.from_seconds(10) }
   io.save("fw/log", frame.wrap(bytes.encode(Publication { stamp, changes: [] })))
 
   expect store.ids(:version(1)) == [1]
-  expect store.view().without_baselines().snapshot(:version(1)) fails Problem.damaged_log(1)
+  opened = store.open()
+  expect opened.view().without_baselines().snapshot(:version(1)) fails Problem.damaged_log(1)
 }
 
 test "verify finds a head that puts a baseline at the wrong place in the log" {
   store = new_store(1)
   for _ in 0..3 { _ = store.publish([append]) }
-  var head = copy store.view().head
+  var head = store.head()
   marks = copy head.baselines
   head.baselines[1].log_size = each(marks[0].log_size, marks[1].log_size + 1, marks[2].log_size)
   store.save_head(head)
@@ -395,7 +410,7 @@ test "verify finds a head that puts a baseline at the wrong place in the log" {
 test "verify finds a head that gives a baseline the wrong time, even if its file is gone" {
   store = new_store(1)
   _ = store.publish([append])
-  var head = copy store.view().head
+  var head = store.head()
   head.baselines[0].stamp.time -= 1us
   store.save_head(head)
   io.remove(each("fw/baseline-1", "fw/other"))
@@ -405,7 +420,7 @@ test "verify finds a head that gives a baseline the wrong time, even if its file
 test "a baseline with the right version but another time isn't believed" {
   store = new_store(1)
   _ = store.publish([append])
-  stamp = store.view().head.latest.stamp
+  stamp = store.head().latest.stamp
   forge_baseline(Snapshot { stamp: Stamp { ..stamp, time: stamp.time - 1us } })
   expect store.ids(:latest) == [1]
 }
@@ -510,7 +525,7 @@ test "another store's files give this store's own answers or a failure" (
 ) with Clock = FakeClock { frozen: true } {
   store = store_of("fw", :block, sizes, interval)
   _ = store_of("other", :allow, other_sizes else sizes, interval)
-  own = List.filled_by(sizes.size + 1, version => store.view().snapshot(:version(version)))
+  own = List.filled_by(sizes.size + 1, version => store.snapshot(:version(version)))
 
   for name in io.list_names("other") {
     if restored.prefixes.any(prefix => name.starts_with(prefix)) {
@@ -528,8 +543,8 @@ test "another store's files give this store's own answers or a failure" (
     var queries: List<AsOf> = [:version(version), :time(expected.stamp.time)]
     if version == sizes.size { queries.push(:latest) }
     for as_of in queries {
-      expect (store.view().snapshot(as_of) catch Problem(_) { expected }) == expected
-      expect (store.view().without_baselines().snapshot(as_of) catch Problem(_) { expected })
+      expect (store.snapshot(as_of) catch Problem(_) { expected }) == expected
+      expect (store.open().view().without_baselines().snapshot(as_of) catch Problem(_) { expected })
         == expected
     }
   }
@@ -584,6 +599,6 @@ test "verify finds a head that has lost a reading of the clock" with Clock = Fak
   Clock.ms -= 5000
   expect store.publish([append]).was_clock_behind
   expect store.verify() succeeds
-  store.save_head(Head { ..store.view().head, lags: Lags {} })
+  store.save_head(Head { ..store.head(), lags: Lags {} })
   expect store.verify() fails Problem.damaged_head
 }

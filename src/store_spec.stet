@@ -105,10 +105,10 @@ proof fn times_rise(past: Past, v: Int, w: Int) {
 
 // A baseline's file may be missing, unreadable or damaged. But if its checksum is right, it holds
 // what was saved there.
-spec fn Store.has_read_baselines_of(self, past: Past) -> Bool {
-  every io.read(path, _) returned saved {
+spec fn has_read_baselines_of(past: Past) -> Bool {
+  every Folder.read(_, name) returned saved {
     every snapshot in past.snapshots {
-      if path == @baseline_path(snapshot.stamp.version) and frame.is_intact(saved) {
+      if name == baseline_name(snapshot.stamp.version) and frame.is_intact(saved) {
         frame.holds(saved, snapshot)
       }
     }
@@ -117,20 +117,20 @@ spec fn Store.has_read_baselines_of(self, past: Past) -> Bool {
 
 // Every baseline that has been read is a version of this history.
 spec fn has_found_only(past: Past) -> Bool {
-  every Store.read_baseline(_, _) returned found {
+  every read_baseline(_, _) returned found {
     if found is some(snapshot) { past.snapshots.has(snapshot) }
   }
 }
 
 spec fn View.has_read_log_of(self, past: Past) -> Bool {
-  past.ends_at(@head.latest) and io.holds(@store.log_path().display(), past.log)
+  past.ends_at(@head.latest) and io.holds(@folder.name_of(log_name), past.log)
 }
 
 // The view's head, and all that has been read from its files, agree with this history.
 spec fn View.has_read(self, past: Past) -> Bool {
   @has_read_log_of(past)
     and @head.describes(past)
-    and (@head.baselines.is_empty() or @store.has_read_baselines_of(past))
+    and (@head.baselines.is_empty() or has_read_baselines_of(past))
 }
 
 // Whether these are the user's own changes, or else a restore's, of which there's at least one.

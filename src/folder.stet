@@ -1,0 +1,101 @@
+// A folder that's held open. Its files are reached through it and not by its path, so they're still
+// this folder's if it's moved, and another is put in its place.
+import file_details
+import io
+
+// `path` is where it was when it was opened.
+pub type Folder { opened: io.Folder, path: Path }
+
+pub fn Folder.open_to_read(path: Path) -> Folder {
+  Folder { opened: io.Folder.open_to_read(path), path }
+}
+
+pub fn Folder.open_to_edit(path: Path) -> Folder {
+  Folder { opened: io.Folder.open_to_edit(path), path }
+}
+
+pub fn Folder.lock(self, is_shared: Bool) -> io.Lock {
+  claim if succeeds { io.Folder.lock(shared: is_shared) returned _ }
+
+  @opened.lock(shared: is_shared)
+}
+
+// What messages and claims call a file.
+pub fn Folder.name_of(self, name: Str) -> Text { @opened.name_of(name) }
+
+pub fn Folder.list_names(self) -> List<Text> { @opened.list_names() }
+pub fn Folder.stat(self, name: Str) -> io.Stat? { @opened.stat(@follow(name)) }
+
+pub fn Folder.read(self, name: Str) -> List<u8> {
+  claim if succeeds {
+    any io.Folder.read(_, target, _) returned contents {
+      contents == result and Folder.follow(_, name) returned target
+    }
+  }
+
+  @opened.read(@follow(name))
+}
+
+pub fn Folder.open(self, name: Str) -> io.File {
+  claim if succeeds { result.name == @name_of(name) }
+
+  io.File.of(@opened.open(@follow(name)).into_handle(), @name_of(name))
+}
+
+pub fn Folder.make_file(self, name: Str) { _ = @opened.open_to_write(@follow(name)) }
+
+pub fn Folder.open_appender(self, name: Str) -> io.Appender {
+  claim if succeeds {
+    any Folder.follow(_, given) returned target {
+      given == name and io.Folder.open_appender(path: target) returned _
+    }
+  }
+
+  @opened.open_appender(@follow(name))
+}
+
+pub fn Folder.save(self, name: Str, contents: [u8]) {
+  claim if succeeds { io.Folder.save(durable: true) returned _ }
+  claim before io.Folder.save(_, target, saved, _, _) {
+    saved == contents and Folder.follow(_, name) returned target
+  }
+
+  @opened.save(@follow(name), contents)
+}
+
+// Fails if the name is taken.
+pub fn Folder.save_new(self, name: Str, contents: [u8]) {
+  claim never uses files except [io.Folder.save_new]
+  claim if succeeds { io.Folder.save_new(path: name, data: contents) returned _ }
+
+  @opened.save_new(name, contents)
+}
+
+// The removal is durable only after a `sync` or a save.
+pub fn Folder.remove(self, name: Str) {
+  claim never uses files except [io.Folder.remove]
+  claim before io.Folder.remove(_, removed, _) { removed == name }
+
+  @opened.remove(name, durable: false)
+}
+
+pub fn Folder.sync(self) { @opened.sync() }
+
+// The file that a name leads to. An `io.Folder` follows no link, but a user may have linked one of
+// these files to another place in the folder.
+fn Folder.follow(self, name: Str) -> Text {
+  claim if succeeds {
+    any io.Folder.stat(_, given) returned found {
+      given == name and (found?.kind == :link or result == name)
+    }
+  }
+
+  if @opened.stat(name)?.kind != :link { return name }
+  target = file_details.resolve_inside_text(@path, name, :follow)
+
+  // That went by the path, so it only counts if this folder is still there.
+  is_in_place =
+    io.stat(@path) is some(there) and @opened.stat() is some(own) and there.is_same_file(own)
+  if not is_in_place { fail @opened.error(name, :changed) }
+  target
+}
