@@ -297,6 +297,28 @@ test "a head from an old backup is reported, and what was published since isn't 
   })
 }
 
+test "a damaged byte doesn't let an old head erase the whole publications after it" with scenarios {
+  with_store(() => {
+    old_head = read_file_bytes("fw/head") else panic("no head")
+    old_size = (read_file_bytes("fw/log") else panic("no log")).size
+    for port in 2..=6 {
+      _ = ok("insert allow port {port}; publish", "--baseline-every 2")
+    }
+
+    write_file("fw/head", old_head)
+    var log = read_file_bytes("fw/log") else panic("no log")
+    log[old_size + 12] = 'X'
+    write_file("fw/log", log)
+
+    files = files_in("fw")
+    statements = each("verify", "list", "init", "insert allow; publish", "restore v0")
+    advice = "put back a newer one, or give up all that came after v1 by cutting the log"
+    expect run_command("fw '{statements}'")
+      == failure(3, "the head is older than the log: {advice} to {old_size} bytes")
+    expect files_in("fw") == files
+  })
+}
+
 test "a leftover that can't be removed gets a warning, and goes with a later publication"
     with scenarios {
   with_store(() => {
