@@ -300,6 +300,67 @@ test "an older copy of a file is reported, unless a crash could have left it so"
   }
 }
 
+// What may befall some bytes of the log.
+data Damage { kind: DamageKind, position: u16, size: u8 }
+type DamageKind = flipped | zeroed | lost | added | cut_short
+type Damages = List<Damage> where it.size <= 3
+
+fn Damage.apply(self, edit log: List<u8>) {
+  if log.is_empty() { return }
+  at = Int(@position) * 31 % log.size
+  end = min(at + @size, log.size)
+  match @kind {
+    :flipped => log[at] ^= max(@size, 1)
+    :zeroed => for index in at..end { log[index] = 0 }
+    :lost => log.remove_range(at, end)
+    :added => log = log[..at] + List.filled(@size, @size) + log[at..]
+    :cut_short => log.truncate(at)
+  }
+}
+
+test "a head is refused as old just when a publication two or more past it is still whole" (
+  sizes: Sizes,
+  interval: model.Small,
+  age: u8,
+  damages: Damages,
+  has_id: Bool,
+) {
+  store = new_store(interval)
+  if not has_id { store.save_head(empty_head(none)) }
+  var heads: List<Head> = [store.head()]
+  for size in sizes + [1] {
+    _ = store.publish(List.filled(size, append))
+    heads.push(store.head())
+  }
+
+  version = Int(age) % heads.size
+  store.save_head(heads[version])
+  sound = io.read("fw/log")
+  var log = copy sound
+  for damage in damages { damage.apply(edit log) }
+  io.save("fw/log", log)
+
+  var whole = List<List<u8>>()
+  for later in version + 2..heads.size {
+    framed = sound[heads[later - 1].latest.log_size..heads[later].latest.log_size]
+    if log.contains(framed) { whole.push(framed) }
+  }
+
+  // A log that has lost just so many bytes as to end where the head says has nothing to cut off.
+  is_old = not whole.is_empty() and log.size != heads[version].latest.log_size
+  files = copy Fs.files
+  if is_old {
+    expect store.head() fails Problem.outdated_head(_, _)
+    expect store.publish([append]) fails Problem.outdated_head(_, _)
+    expect store.create() fails Problem.outdated_head(_, _)
+    expect Fs.files == files
+  } else {
+    expect store.head() == heads[version]
+    _ = store.publish([append]) catch Problem.damaged_log(_) {}
+    expect whole.all(framed => io.read("fw/log").contains(framed))
+  }
+}
+
 test "a replay that goes on from an earlier version ends up the same" {
   store = new_store(3)
   for _ in 0..7 { _ = store.publish([append]) }
