@@ -25,6 +25,8 @@
 13. A restore is published whole or not at all, and the versions before it stay as they were.
 14. A comment never hides a later argument.
 15. A run never changes a folder that it didn't read.
+16. A whole publication that's two or more versions past the head is never erased, and a crash alone
+    never makes my store refuse to work.
 
 ## Other rules that a user would notice
 - The WORDs are checked before the store is looked at. An empty one is reported before an open
@@ -87,8 +89,8 @@
   and nothing is changed. Another store's publication further in stops the statements that read it,
   as damage does. So if that log's first publication is damaged too, and the latest version has a
   baseline, a publication may still be added to it. Another store's baseline counts as damaged.
-- A head that lacks two or more of the log's publications stops every statement with exit code 3,
-  and nothing is changed. The message says where to cut the log, to give those publications up.
+- A head that's refused as older than the log gets a message that says where to cut the log, to give
+  the later publications up. Baselines don't count as a sign of an old head.
 - A publication that was never acknowledged may still have been made, whole. If its run was killed
   just as it replaced the head, queries show it, but a power cut soon after may still undo it.
 - `init` on a store with no publications succeeds and changes nothing. It refuses a folder that has

@@ -158,6 +158,12 @@ limit is that copies of one store aren't told apart, and nor are stores that wer
 were ids. Those work as before, but once this program has written to a store, an older one can't
 read it.
 
+A head from an old backup is refused if the log has a whole publication of this store that's two or
+more versions past it, whatever else is damaged. Every statement then exits with 3, and changes
+nothing. **If no such publication is whole, an old head passes for a crash,** and the next
+publication erases all that's past it, with no warning. A log that ends exactly where the head says
+isn't searched, and has nothing erased.
+
 A baseline is saved after every 1,000 changes, or a tenth of the number of rules if that's more.
 `--baseline-every N` sets that for one run, and `--from-beginning` makes its queries ignore them.
 You may remove any baseline once `verify` has passed, and a damaged one is skipped with a warning.
@@ -225,8 +231,9 @@ a statement runs.
 - A publication is acknowledged only after the log has been synced and then the head has been saved.
   Only `init`, `publish` and `restore` write.
 - If the head is an older copy that lacks two or more of the publications in a sound, readable log,
-  nothing is answered or published. That no crash leaves such a head is only tested. A head that
-  lacks just one is taken for a crash, and the next publication erases that one without a warning.
+  nothing is answered or published. That whole publications are also found in a damaged log, and
+  that no crash leaves such a head, is only tested. A head that lacks just one is taken for a crash,
+  and the next publication erases that one without a warning.
 - Clearing leftovers never picks a baseline that the head lists, and removes a `baseline-N` only
   after reading it as a whole baseline of version N. A new baseline is saved only by a call that
   replaces nothing. That all leftovers are found is only tested.

@@ -7,7 +7,7 @@
 //
 // A publication is appended to the log and synced, and then takes effect at one instant, when the
 // head is replaced. So a publication past the head's end was never acknowledged and is cut off. Any
-// fault before that end is damage, and so is a second publication after it, which no crash leaves.
+// fault before that end is damage, and so is any later publication after it, which no crash leaves.
 // Published bytes never change, so a reader needs only one look at the head to see a fixed history.
 // A baseline only saves time, and counts only once the head lists it. The next publication removes
 // any other, along with the half-saved files that a crash leaves. A baseline gets its name only
@@ -362,23 +362,59 @@ fn check_log(folder: Folder, latest: Mark) {
   // A statement may need nothing else from the log, so reading its first publication is what finds
   // another store's. That can be long, and is only read whole if its stamp gives cause.
   start = origin(latest.stamp.store)
-  if not (first_stamp(log, size) is some(stamp) and stamp.follows(start.stamp)) {
+  if not (stamp_at(log, 0, size) is some(stamp) and stamp.follows(start.stamp)) {
     _ = read_after(log, start, size)
   }
 
-  (_, unpublished) = read_after(log, latest, size) else return
-  if read_after(log, unpublished, size) is not none {
-    fail Problem.outdated_head(latest.stamp.version, latest.log_size)
+  if size == latest.log_size { return }
+  outdated = Problem.outdated_head(latest.stamp.version, latest.log_size)
+  unexplained = if read_after(log, latest, size) is some((_, unpublished)) {
+    if read_after(log, unpublished, size) is not none { fail outdated }
+    unpublished.log_size
+  } else if stamp_at(log, latest.log_size, size) is some(torn) and torn.follows(latest.stamp) {
+    latest.log_size
+  } else {
+    0  // If the log has lost some bytes, later publications may lie before the head's end.
   }
+
+  if has_later_publication(log, unexplained, size, latest.stamp) { fail outdated }
+}
+
+// How many offsets a search of the log tries for each read.
+const search_step = 65_536
+
+// Whether a whole publication that's two or more versions past `latest` begins at or after `from`.
+// Damage may hide where each one begins, so this tries every offset.
+fn has_later_publication(log: io.File, from: Size, log_size: Size, latest: Stamp) -> Bool {
+  for start in from..log_size by search_step {
+    piece = log.read_exact(start, min(search_step + frame.header_size, log_size - start))
+      else fail log.error(:changed)
+    for offset in 0..min(search_step, piece.size) {
+      at = start + offset
+
+      // The cheap tests come first, since a chance size could take in most of the log.
+      if frame.size(piece[offset..], log_size - at) is some(size)
+          and size > frame.header_size
+          and stamp_at(log, at, log_size) is some(stamp)
+          and stamp.store == latest.store
+          and stamp.version - latest.version >= 2
+          and log.read_exact(at, size) is some(framed)
+          and frame.unwrap(framed) is not none {
+        return true
+      }
+    }
+  }
+
+  false
 }
 
 // A publication's field names and its stamp, which is the first field, fit in this many bytes.
 const max_opening_size = 64
 
-// The stamp that the log seems to begin with. No checksum has vouched for it.
-fn first_stamp(log: io.File, log_size: Size) -> Stamp? {
-  size = try Size.of(min(log_size - frame.header_size, max_opening_size))
-  opening = try log.read_exact(frame.header_size, size)
+// The stamp of the publication that seems to begin at `start`. No checksum has vouched for it.
+fn stamp_at(log: io.File, start: Size, log_size: Size) -> Stamp? {
+  size = try Size.of(min(log_size - start - frame.header_size, max_opening_size))
+  opening = try log.read_exact(start + frame.header_size, size)
   var reader = try bytes.In.of(opening, 0), at = 0
   _ = try reader.names()
   reader.moved(edit at)

@@ -361,6 +361,39 @@ test "a head is refused as old just when a publication two or more past it is st
   }
 }
 
+test "a later publication is found wherever it lies in a search's pieces" {
+  store = new_store()
+  head = store.head()
+  _ = store.publish([append])
+  first_size = store.head().latest.log_size
+  _ = store.publish([append])
+  second = io.read("fw/log")[first_size..]
+  store.save_head(head)
+  gap = each(search_step - frame.header_size - 1..=search_step + 1)
+  io.save("fw/log", List.filled(gap, u8(0)) + second)
+  expect store.head() fails Problem.outdated_head(0, 0)
+}
+
+const first_format_log: [u8] = embed "samples/first_format/log"
+
+test "a later publication in the first format is found behind damage" {
+  store = new_store()
+  store.save_head(empty_head(none))
+  var log = copy first_format_log
+  log[0] ^= 1
+  io.save("fw/log", log)
+  expect store.head() fails Problem.outdated_head(0, 0)
+}
+
+test "another store's publications behind damage don't make a head look old" {
+  store = new_store()
+  _ = store_of("other", :allow, [1, 1, 1], 1)
+  var log = io.read("other/log")
+  log[0] ^= 1
+  io.save("fw/log", log)
+  expect store.head() succeeds
+}
+
 test "a replay that goes on from an earlier version ends up the same" {
   store = new_store(3)
   for _ in 0..7 { _ = store.publish([append]) }
@@ -647,11 +680,11 @@ test "damage at the start of the log isn't taken for another store's" {
 }
 
 // The format orders fields by a hash of their names, so a new one could come before the stamp.
-// Every statement would then read the whole first publication.
+// Every statement would then read the whole first publication, and a search would miss later ones.
 test "a publication's stamp is found from its first few bytes" (publication: Publication) {
   log = frame.wrap(bytes.encode(publication))
   io.save("log", log)
-  expect first_stamp(io.open("log"), log.size) == publication.stamp
+  expect stamp_at(io.open("log"), 0, log.size) == publication.stamp
 }
 
 test "verify finds a head that has lost a reading of the clock" with Clock = FakeClock {} {
