@@ -2,7 +2,8 @@
 import file_details
 import io
 import sim
-import server/scenarios { CommandResult, main_host, run_command, write_file }
+import server/scenarios { CommandResult, main_host, run_command, start_command, wait }
+import server/scenarios { write_file }
 import ./commands { copy_folder, files_in, lines, ok }
 import ./main
 
@@ -120,5 +121,24 @@ test "whenever its folder is replaced, a statement acts wholly on one and leaves
     second = if is_link { "new" } else { "fw" }
     expect (files_in(second) == new_files and effect_on("old", outcome) == on_old)
       or (files_in("old") == old_files and effect_on(second, outcome) == on_new)
+  })
+}
+
+const different_store =
+  "the folder now holds a different store from the one that this run began with"
+
+test "a change set isn't published into an unrelated store that's put in place" with scenarios {
+  scenarios.run(main.main, autostart: false, () => {
+    make_folders("fw", "new", :publish, :unrelated)
+    files = files_in("new")
+    user = start_command("fw")
+    user.type_text("delete r1\n")
+    wait(1s)
+    swap_folders()
+    user.type_text("publish\n")
+    user.close_input()
+    expect user.wait_for_exit(1m) == 3 and user.stdout() == ""
+    expect user.stderr() == "rulehist: line 2: {different_store}\n"
+    expect files_in("fw") == files
   })
 }
