@@ -142,3 +142,57 @@ test "a change set isn't published into an unrelated store that's put in place" 
     expect files_in("fw") == files
   })
 }
+
+// A store from before there were ids.
+const first_format = embed "samples/first_format/"
+
+type Lineage = first | second | no_id
+
+// Stores of one lineage are copies, which have then gone their own ways.
+fn make_store_of(lineage: Lineage, folder: Str) {
+  if lineage is :no_id {
+    for (name, contents) in first_format { write_file("{folder}/{name}", contents) }
+  } else {
+    expect run_command("{lineage.name} init") == CommandResult {}
+    copy_folder(lineage.name, folder)
+  }
+
+  _ = ok_in(folder, "insert block port {folder.size}; publish")
+}
+
+test "a run goes on in a replacement just when that's the store that it began with" with scenarios {
+  scenarios.run(main.main, autostart: false, () => {
+    (began_with, replacement) = (each(Lineage.first, Lineage.no_id), each(Lineage.all))
+    make_store_of(began_with, "fw")
+    make_store_of(replacement, "new")
+    files = files_in("new")
+
+    user = start_command("fw {each("", "--from-beginning")}")
+    user.type_text("{each("", "list", "insert allow; publish")}\n")
+    wait(1s)
+    printed = user.stdout()
+    swap_folders()
+    statements = each(
+      "insert allow; publish",
+      "restore v0",
+      "list",
+      "match from ::1 to ::2 port 3",
+      "compare v0 v1",
+      "trace r1",
+      "audit v0 v1 brief",
+      "changes v0 v1",
+      "versions",
+      "verify",
+    )
+
+    user.type_text("{statements}\n")
+    user.close_input()
+    code = user.wait_for_exit(1m)
+    if replacement == began_with {
+      expect code == 0 and user.stderr() == "" and user.stdout() != printed
+    } else {
+      expect code == 3 and user.stderr() == "rulehist: line 2: {different_store}\n"
+      expect user.stdout() == printed and files_in("fw") == files
+    }
+  })
+}
