@@ -24,7 +24,8 @@
     or no rule where there was none.
 13. A restore is published whole or not at all, and the versions before it stay as they were.
 14. A comment never hides a later argument.
-15. A run never changes a folder that it didn't read.
+15. A run never changes a folder that it didn't read, or a store other than the one that it began
+    with.
 16. A whole publication that's two or more versions past the head is never erased, and a crash alone
     never makes my store refuse to work.
 
@@ -71,6 +72,8 @@
   publication does.
 - A publication opens the folder before it waits for the lock. If the folder is moved aside during
   that wait, the publication goes into the moved one, with no warning.
+- A run's store is the one that's there when it starts, before it reads any input. One with an id and
+  one without are different stores.
 - A store's files may be symbolic links to other places in its folder. If such a folder is moved
   while a statement runs, that may fail.
 - A baseline that can't be saved gets a warning, and the publication goes ahead.

@@ -66,7 +66,7 @@ so a mistyped line can't lead to a partial change set.
 |-|-|
 | 1 | Refused: a deleted rule, an unknown rule or version, a backwards span, nothing to restore, or changes left unpublished |
 | 2 | A statement or an option is malformed |
-| 3 | The store is missing or damaged, or can't be read or written |
+| 3 | The store is missing, damaged or a different one, or can't be read or written |
 | 4 | A publication may have been made, but couldn't be confirmed. Look before you send it again |
 
 ## Investigating an incident
@@ -149,8 +149,9 @@ in use, hold its lock, as in `flock -s fw cp -a fw backup`, and restore all of i
 
 You may move the folder aside and put another in its place, or point a link elsewhere, at any time.
 A statement that's under way keeps to the folder that it opened, so a publication goes wholly into
-the one that you moved, or fails. To overwrite files within a folder that's in use, hold its lock
-with `flock fw`.
+the one that you moved, or fails. The run's next statement looks in the new folder, and if that
+holds a different store from the one that the run began with, exits with 3 and changes nothing. To
+overwrite files within a folder that's in use, hold its lock with `flock fw`.
 
 `init` gives a store a random id, which its head, publications and baselines all carry, so it can be
 moved or copied whole. With another store's log, statements exit with 3 and change nothing. The
@@ -228,6 +229,8 @@ a statement runs.
   is only tested.
 - A publication opens one folder, and writes nothing by a path. That it reads from that same folder,
   and that `init` and queries keep to one too, is only tested.
+- A run looks up its store's id once, and a query or a publication goes ahead only with a head that
+  has that id.
 - A publication is acknowledged only after the log has been synced and then the head has been saved.
   Only `init`, `publish` and `restore` write.
 - If the head is an older copy that lacks two or more of the publications in a sound, readable log,

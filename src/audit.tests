@@ -127,8 +127,7 @@ test "an audit agrees with match, from baselines or from the beginning" (
   skipped: (Count, Count),
   asked: (Action?, Traffic),
 ) {
-  fw = Store { folder: "fw", baseline_interval: interval }
-  fw.create()
+  fw = Store.create("fw", interval)
   opened = fw.open()
   var versions: List<history.Snapshot> = [opened.view().snapshot(:latest)]
   insertions = opening.map(((action, traffic)) => Step.insert(action, traffic, 0))

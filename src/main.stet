@@ -58,11 +58,17 @@ claim never uses files except [files.read, Folder.lock, Store.create, Store.publ
 
 // `line_number` follows standard input, for an error's message.
 fn run(options: Options, edit line_number: Int?) {
-  store = Store { folder: options.store.path(), baseline_interval: options.baseline_every }
-  statements = words.join(options.words)
-  if options.words is ["init"] { return store.create() }
-  _ = store.open().view()  // A wrong folder is reported before the user types anything.
+  // A run keeps to the store that it began with.
+  claim Store.find.calls.size + Store.create.calls.size <= 1
 
+  statements = words.join(options.words)
+  if options.words is ["init"] {
+    _ = Store.create(options.store.path())
+    return
+  }
+
+  // A wrong folder is reported before the user types anything.
+  store = Store.find(options.store.path(), options.baseline_every)
   var session = Session.new(store, options.from_beginning)
   if options.words.is_empty() {
     io.each_stdin_line(line => {
@@ -81,7 +87,7 @@ fn run(options: Options, edit line_number: Int?) {
 fn exit_for(problem: store.Problem) -> Exit {
   match problem {
     :not_empty | :no_such_version(_) | :nothing_to_restore(_) => :refused
-    :not_a_store | :outdated_head(_, _) | :foreign_log => :storage
+    :not_a_store | :different_store | :outdated_head(_, _) | :foreign_log => :storage
     :damaged_head | :damaged_log(_) | :damaged_baseline(_) => :storage
     :unconfirmed(_, _) => :unconfirmed
   }

@@ -46,8 +46,7 @@ fn every_flow() -> List<Flow> {
 }
 
 fn store_with(rules: [(Action, Traffic)]) -> Store {
-  fw = Store { folder: "fw" }
-  fw.create()
+  fw = Store.create("fw")
   _ = fw.publish(rules.map(((action, traffic)) => {
     [:change(change)] =
       language.parse_line("insert {action.name} {traffic.words()}") else panic("not a change")

@@ -4,11 +4,14 @@ import io
 import sim
 import server/scenarios { CommandResult, main_host, run_command, start_command, wait }
 import server/scenarios { write_file }
-import ./commands { copy_folder, files_in, lines, ok }
+import ./commands { copy_folder, failure, files_in, lines, ok }
 import ./main
 
 // This is more file operations than one run makes.
 const last_operation = 130
+
+const different_store =
+  "the folder now holds a different store from the one that this run began with"
 
 fn ok_in(folder: Str, statements: Str) -> Text {
   outcome = run_command("{folder} --baseline-every 2", input: statements)
@@ -119,13 +122,15 @@ test "whenever its folder is replaced, a statement acts wholly on one and leaves
     if operation == last_operation { expect swapped is none }  // So no operation was left out.
     if swapped is none { return }
     second = if is_link { "new" } else { "fw" }
+    if replacement is :unrelated and outcome == failure(3, different_store) {
+      expect files_in(second) == new_files and files_in("old") == old_files
+      return
+    }
+
     expect (files_in(second) == new_files and effect_on("old", outcome) == on_old)
       or (files_in("old") == old_files and effect_on(second, outcome) == on_new)
   })
 }
-
-const different_store =
-  "the folder now holds a different store from the one that this run began with"
 
 test "a change set isn't published into an unrelated store that's put in place" with scenarios {
   scenarios.run(main.main, autostart: false, () => {

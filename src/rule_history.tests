@@ -16,8 +16,7 @@ test "a trace agrees with the model, from baselines or from the beginning" (
   interval: Small,
   traced: Small,
 ) {
-  fw = Store { folder: "fw", baseline_interval: interval }
-  fw.create()
+  fw = Store.create("fw", interval)
   var state = Model {}, expected = List<(Int, Difference?)>()
   for change_set in (first_steps() + steps).chunks(size) {
     next = state.after(change_set) else continue
@@ -57,8 +56,7 @@ test "a span's events are the traces of all the rules that pass the filter" (
   action: Action?,
   port: Small?,
 ) {
-  fw = Store { folder: "fw", baseline_interval: interval }
-  fw.create()
+  fw = Store.create("fw", interval)
   var states: List<Model> = [Model {}]
   for change_set in (first_steps() + steps).chunks(size) {
     states.push(states[states.size - 1].after(change_set) else continue)

@@ -28,7 +28,8 @@ import ./lags { Lags }
 import ./rule_set { Change, Id, Refusal, RuleSet }
 import ./warning
 
-pub data Store { folder: Path, baseline_interval: Interval? = none }
+// One store, and where to look for it. Any other that's found there is refused.
+pub type Store { folder: Path, id: StoreId?, baseline_interval: Interval? }
 
 // A number of changes between baselines.
 pub type Interval = Int where it >= 1
@@ -42,6 +43,7 @@ Head is Bytes { is_saved = true }
 pub type Problem =
   | not_a_store
   | not_empty
+  | different_store
   | no_such_version(Version)
   | nothing_to_restore(Version)
   | damaged_head
@@ -52,7 +54,7 @@ pub type Problem =
   | unconfirmed(Version, io.Error)
 
 // A store whose folder is held open for a query.
-pub type OpenStore { folder: Folder }
+pub type OpenStore { folder: Folder, id: StoreId? }
 
 // The history as it stood when it was opened.
 pub type View { folder: read Folder, head: Head }
@@ -70,14 +72,16 @@ type Request = change_set([Change]) | restore(AsOf, is_from_beginning: Bool)
 // What a user is told once a publication is durable.
 pub data Receipt { version: Version, first_new_id: Id, next_id: Id, was_clock_behind: Bool }
 
-pub fn Store.create(self) {
-  io.make_folders(@folder)
-  folder = Folder.open_to_edit(@folder)
+pub fn Store.create(path: Path, baseline_interval: Interval? = none) -> Store {
+  io.make_folders(path)
+  folder = Folder.open_to_edit(path)
   _lock = folder.lock(is_shared: false)
 
   // An empty store keeps its id, which an interrupted publication may have written to the log.
   head = if folder.stat(head_name) is not none {
-    read_view(folder).head
+    found = read_head(folder)
+    check_log(folder, found.latest)
+    found
   } else if has_remains(folder) {
     fail Problem.not_empty
   } else {
@@ -87,6 +91,20 @@ pub fn Store.create(self) {
   if head != empty_head(head.store()) { fail Problem.not_empty }
   folder.make_file(log_name)
   save_head(folder, head)
+  Store { folder: path, id: head.store(), baseline_interval }
+}
+
+// The store that's in this folder now.
+pub fn Store.find(path: Path, baseline_interval: Interval? = none) -> Store {
+  claim if succeeds {
+    any read_head(_) returned head { result.id == head.store() }
+  }
+
+  folder = open_to_read(path)
+  _lock = folder.lock(is_shared: true)
+  head = read_head(folder)
+  check_log(folder, head.latest)
+  Store { folder: path, id: head.store(), baseline_interval }
 }
 
 fn empty_head(store: StoreId?) -> Head { Head { latest: origin(store) } }
@@ -104,23 +122,26 @@ fn has_remains(folder: Folder) -> Bool {
 }
 
 pub fn Store.open(self) -> OpenStore {
-  folder = Folder.open_to_read(@folder) catch io.Error { reason: :missing, .. } {
-    fail Problem.not_a_store
-  }
+  claim if succeeds { result.id == @id }
 
-  OpenStore { folder }
+  OpenStore { folder: open_to_read(@folder), id: @id }
+}
+
+fn open_to_read(path: Path) -> Folder {
+  Folder.open_to_read(path) catch io.Error { reason: :missing, .. } { fail Problem.not_a_store }
 }
 
 // This waits for a publication that's under way, which has its time already. Otherwise a query for
 // that time could give one answer now and another later.
 pub fn OpenStore.view(self) -> View {
-  claim before read_view(_) { Folder.lock returned _ }
+  claim before read_view(_, _) { Folder.lock returned _ }
+  claim if succeeds { result.head.store() == @id }
   claim if succeeds {
-    any read_view(_) returned view { result.head == view.head }
+    any read_view(_, _) returned view { result.head == view.head }
   }
 
   _lock = @folder.lock(is_shared: true)
-  read_view(@folder)
+  read_view(@folder, @id)
 }
 
 // Checks the changes against the latest rules, and makes them the next version.
@@ -161,8 +182,13 @@ fn Store.commit(self, request: Request) -> Receipt {
     io.Appender.sync,
   ]
 
+  // It changes nothing until it has found this store's own head there.
+  claim before remove_leftovers(_, head) { head.store() == @id }
+  claim before append_to_log(_, latest, _) { latest.stamp.store == @id }
+  claim before try_save_baseline(_, _) { append_to_log returned _ }
+
   // It keeps everyone else out before it looks at the history or the clock.
-  claim before read_view(_) { Folder.lock(is_shared: false) returned _ }
+  claim before read_view(_, _) { Folder.lock(is_shared: false) returned _ }
   claim before Clock.now() { Folder.lock(is_shared: false) returned _ }
 
   // The version's time comes from the clock.
@@ -187,7 +213,7 @@ fn Store.commit(self, request: Request) -> Receipt {
 
   // Nothing is written for a change set that's refused.
   claim before remove_leftovers(_, head) {
-    (any read_view(_) returned view { view.head == head })
+    (any read_view(_, _) returned view { view.head == head })
       and any Snapshot.after(_, accepted) returned _ {
         request.is_met_by(accepted.changes) and Stamp.next returned accepted.stamp
       }
@@ -199,7 +225,7 @@ fn Store.commit(self, request: Request) -> Receipt {
   // What it logs is this change set, after the latest version, and any baseline is what that gives.
   // The new head adds just those. So the files hold a history again (see `publishing_extends`).
   claim before append_to_log(_, latest, written) {
-    request.is_met_by(written.changes) and any read_view(_) returned view {
+    request.is_met_by(written.changes) and any read_view(_, _) returned view {
       latest == view.head.latest and every past: Past {
         if view.has_read(past) {
           last Snapshot.after returned next
@@ -212,7 +238,7 @@ fn Store.commit(self, request: Request) -> Receipt {
   // For a restore, that next version has the rules that stood then.
   claim before append_to_log(_, _, _) {
     if request is :restore(as_of, _) {
-      any read_view(_) returned view {
+      any read_view(_, _) returned view {
         every past: Past {
           if view.has_read(past) {
             last Snapshot.after returned next and past.is_restored_by(next.rules, as_of)
@@ -223,7 +249,7 @@ fn Store.commit(self, request: Request) -> Receipt {
   }
 
   claim before save_head(_, head) {
-    any read_view(_) returned view {
+    any read_view(_, _) returned view {
       any append_to_log(_, _, written) returned log_size {
         head.extends(view.head, Mark { stamp: written.stamp, log_size })
           and head.lags == view.head.lags.after(written)
@@ -255,7 +281,7 @@ fn Store.commit(self, request: Request) -> Receipt {
   }
 
   _lock = folder.lock(is_shared: false)
-  view = read_view(folder)
+  view = read_view(folder, @id)
   Replay { snapshot: previous, changes_replayed, .. } = take view.advance(view.beginning(), :latest)
   first_new_id = previous.rules.next_id
   (changes, wanted) = view.plan(request, previous.rules)
@@ -318,25 +344,31 @@ fn Store.is_baseline_due(self, changes_since: Int, rule_count: Size) -> Bool {
   changes_since >= (@baseline_interval else max(1000, rule_count / 10))
 }
 
-fn read_view(folder: Folder) -> View {
+fn read_view(folder: Folder, id: StoreId?) -> View {
+  claim if succeeds { read_head returned result.head }
+  claim if succeeds { check_log(latest: result.head.latest) returned _ }
+
+  head = read_head(folder)
+  if head.store() != id { fail Problem.different_store }
+  check_log(folder, head.latest)
+  View { folder, head }
+}
+
+fn read_head(folder: Folder) -> Head {
   claim if succeeds {
     any Folder.read(_, name) returned saved {
       name == head_name and every head: Head {
-        if frame.holds(saved, head) { result.head == head }
+        if frame.holds(saved, head) { result == head }
       }
     }
   }
-
-  claim if succeeds { check_log(latest: result.head.latest) returned _ }
 
   saved = folder.read(head_name) catch io.Error { reason: :missing, .. } {
     fail if has_remains(folder) { Problem.damaged_head } else { Problem.not_a_store }
   }
 
   record = frame.unwrap(saved) else fail Problem.damaged_head
-  head = bytes.try_decode<Head>(record) else fail Problem.damaged_head
-  check_log(folder, head.latest)
-  View { folder, head }
+  bytes.try_decode<Head>(record) else fail Problem.damaged_head
 }
 
 // Checks that the log goes with the head. A head from an older backup would hide acknowledged
@@ -874,6 +906,8 @@ pub Problem is Shown {
     match self {
       :not_a_store => "there is no store here: `init` makes one"
       :not_empty => "this folder has a history already"
+      :different_store =>
+        "the folder now holds a different store from the one that this run began with"
       :no_such_version(version) => "v{version} hasn't been published"
       :nothing_to_restore(version) => "nothing to restore: the latest rules are those of v{version}"
       :damaged_head => "the store's head file is damaged or missing"

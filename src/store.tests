@@ -7,10 +7,12 @@ with Fs, Disk, FileInfo, FileControl = FakeDisk.new()
 
 const append = Change.insert(Rule { action: :allow }, :last)
 
-fn new_store(baseline_interval: Interval? = none) -> Store {
-  store = Store { folder: "fw", baseline_interval }
-  store.create()
-  store
+fn new_store(baseline_interval: Interval? = none) -> Store { Store.create("fw", baseline_interval) }
+
+// As an earlier program would have made it.
+fn store_without_id(baseline_interval: Interval? = none) -> Store {
+  new_store().save_head(empty_head(none))
+  Store.find("fw", baseline_interval)
 }
 
 fn Store.head(self) -> Head {
@@ -67,17 +69,17 @@ test "a log that has lost its last publication is damaged, and isn't built on" {
 
 test "creating a store never erases a history, even one that has lost a file" {
   store = new_store()
-  store.create()
+  _ = Store.create("fw")
   _ = store.publish([append])
   io.remove(each("fw/head", "fw/log", "fw/other"))
-  expect store.create() fails Problem.not_empty
+  expect Store.create("fw") fails Problem.not_empty
 }
 
 test "creating a store doesn't give up the baselines that are all that's left of a history" {
   store = new_store(1)
   _ = store.publish([append])
   for name in ["head", "log"] { io.remove("fw/{name}") }
-  expect store.create() fails Problem.not_empty
+  expect Store.create("fw") fails Problem.not_empty
 }
 
 test "a first publication that was interrupted doesn't count as a history" {
@@ -86,13 +88,14 @@ test "a first publication that was interrupted doesn't count as a history" {
   _ = store.publish([append])
   io.save("fw/head", head)
 
-  expect store.create() succeeds
+  expect Store.create("fw") succeeds
   expect store.ids(:latest) == []
 }
 
 test "a folder that isn't a store isn't taken for an empty one" {
   io.make_folders("empty")
-  store = Store { folder: each("empty", "missing") }
+  store = Store { folder: each("empty", "missing"), id: none, baseline_interval: none }
+  expect Store.find(store.folder) fails Problem.not_a_store
   expect store.head() fails Problem.not_a_store
   expect store.publish([append]) fails Problem.not_a_store
 }
@@ -295,7 +298,7 @@ test "an older copy of a file is reported, unless a crash could have left it so"
   } else {
     expect store.verify() fails Problem(_)
     expect store.publish([append]) fails Problem(_)
-    expect store.create() fails Problem(_)
+    expect Store.create("fw") fails Problem(_)
     expect Fs.files == files
   }
 }
@@ -325,8 +328,7 @@ test "a head is refused as old just when a publication two or more past it is st
   damages: Damages,
   has_id: Bool,
 ) {
-  store = new_store(interval)
-  if not has_id { store.save_head(empty_head(none)) }
+  store = if has_id { new_store(interval) } else { store_without_id(interval) }
   var heads: List<Head> = [store.head()]
   for size in sizes + [1] {
     _ = store.publish(List.filled(size, append))
@@ -352,7 +354,7 @@ test "a head is refused as old just when a publication two or more past it is st
   if is_old {
     expect store.head() fails Problem.outdated_head(_, _)
     expect store.publish([append]) fails Problem.outdated_head(_, _)
-    expect store.create() fails Problem.outdated_head(_, _)
+    expect Store.create("fw") fails Problem.outdated_head(_, _)
     expect Fs.files == files
   } else {
     expect store.head() == heads[version]
@@ -377,8 +379,7 @@ test "a later publication is found wherever it lies in a search's pieces" {
 const first_format_log: [u8] = embed "samples/first_format/log"
 
 test "a later publication in the first format is found behind damage" {
-  store = new_store()
-  store.save_head(empty_head(none))
+  store = store_without_id()
   var log = copy first_format_log
   log[0] ^= 1
   io.save("fw/log", log)
@@ -442,7 +443,7 @@ fn inserting(version: Version, seconds: Int) -> Publication {
 }
 
 test "a publication that's skipped, repeated or back-dated is damage, even with no replay" {
-  store = new_store()
+  store = store_without_id()
   second = each(inserting(3, 20), inserting(1, 10), inserting(2, 10), inserting(2, 9))
   store.forge_log([inserting(1, 10), second, inserting(second.stamp.version + 1, 30)])
 
@@ -457,14 +458,14 @@ test "a publication that's skipped, repeated or back-dated is damage, even with 
 }
 
 test "a logged change set that would be refused is damage" {
-  store = new_store()
+  store = store_without_id()
   refused = Publication { ..inserting(2, 20), changes: [:delete(:published(9))] }
   store.forge_log([inserting(1, 10), refused])
   expect store.ids(:latest) fails Problem.damaged_log(2)
 }
 
 test "a log that doesn't end as its head says is damaged" {
-  store = new_store()
+  store = store_without_id()
   store.forge_log([inserting(1, 10), inserting(2, 20)])
   end = store.head().latest
   store.save_head(Head {
@@ -588,8 +589,7 @@ test "a file that can't be read is left, and doesn't shield the leftovers beside
 type Sizes = List<model.Small> where 1 <= it.size <= 5
 
 fn store_of(folder: Path, action: Action, sizes: [model.Small], interval: Interval) -> Store {
-  store = Store { folder, baseline_interval: interval }
-  store.create()
+  store = Store.create(folder, interval)
   for size in sizes {
     _ = store.publish(List.filled(size, Change.insert(Rule { action }, :last)))
   }
@@ -645,6 +645,7 @@ test "another store's files give this store's own answers or a failure" (
 
   if restored.is_refused {
     files = copy Fs.files
+    expect Store.find("fw") fails Problem.foreign_log
     expect store.verify() fails Problem(_)
     expect store.publish([append]) fails Problem(_)
     expect Fs.files == files
@@ -658,14 +659,14 @@ test "an empty store doesn't take another's one publication for its own interrup
   files = copy Fs.files
   expect store.verify() fails Problem.foreign_log
   expect store.publish([append]) fails Problem.foreign_log
-  expect store.create() fails Problem.foreign_log
+  expect Store.create("fw") fails Problem.foreign_log
   expect Fs.files == files
 }
 
 test "creating an empty store again changes nothing" {
-  store = new_store()
+  _ = new_store()
   files = copy Fs.files
-  store.create()
+  _ = Store.create("fw")
   expect Fs.files == files
 }
 
