@@ -252,6 +252,38 @@ test "a query for a past time gives the same answer during a publication as afte
   })
 }
 
+// If it did, queries that keep overlapping could hold up a publication for ever.
+test "a query doesn't go ahead of a publication that's waiting for an earlier query"
+    with scenarios {
+  set_time_limit(120s)
+  with_store(() => {
+    (statements, is_new_run) = (each("'delete r1; publish'", "restore v0"), each(false, true))
+    batch = start_command("fw")
+    wait(1s)
+    operation = each(1..=last_operation)
+    (_, started) = sim.pause_at_file_operation(
+      operation,
+      5s,
+      () => ok("list"),
+      _ => {
+        writer = start_command("fw {statements}")
+        wait(200ms)
+        reader = if is_new_run { start_command("fw") } else { batch }
+        reader.type_text("list\n")
+        wait(200ms)
+        (writer, reader)
+      },
+    )
+
+    if operation == last_operation { expect started is none }  // So no operation was left out.
+    if started is some((writer, reader)) {
+      reader.close_input()
+      expect writer.wait_for_exit(1s) == 0 and reader.wait_for_exit(1s) == 0
+      expect reader.stdout().starts_with("v2:")
+    }
+  })
+}
+
 test "a slow init doesn't erase what someone else publishes meanwhile" with scenarios {
   scenarios.run(main.main, autostart: false, () => {
     operation = each(1..=last_operation)
