@@ -70,6 +70,9 @@
   even if there's then nothing to restore.
 - `--from-beginning` makes `restore` read WHEN without baselines. It reads the latest version as any
   publication does.
+- A query that finds a publication waiting for the lock lets it go first. It gives up on that after
+  a quarter of a second, so while a backup keeps a publication waiting, each query is that much
+  slower, and a run's start takes twice that.
 - A publication opens the folder before it waits for the lock. If the folder is moved aside during
   that wait, the publication goes into the moved one, with no warning.
 - A run's store is the one that's there when it starts, before it reads any input. One with an id and

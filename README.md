@@ -60,7 +60,8 @@ comment while another follows, the command line is malformed, and no statement r
 
 A change set lives only in the memory of the run that gathers it, and several people can gather and
 publish at once. It's safe on the disk when `published` is printed. A run stops at its first error,
-so a mistyped line can't lead to a partial change set.
+so a mistyped line can't lead to a partial change set. Queries need no write access, and let a
+waiting publication go first: beside 32 endless batches of `match`, a restore took up to 0.2 s.
 
 | Exit code | Meaning |
 |-|-|
@@ -249,7 +250,7 @@ a statement runs.
   baseline's, in simulation, and from real kills of the built program. That includes the exit code,
   and that the next publication erases what an unpublished one wrote.
 - Users who act at the same time, and that a query for a past time gives the same answer during a
-  publication as after it.
+  publication as after it. That queries don't hold up a publication, and that a backup does.
 - Replacing the folder, by a rename or a link, before each of a statement's file operations.
 - That damaged files are noticed: changed at random, cut short, or with right checksums and a wrong
   sequence of versions.

@@ -1,10 +1,11 @@
 // Kills, power cuts, failing disks and other users, at each of a command's file operations.
+import io
 import sim
 import tasks
 import server/scenarios { check_all_or_nothing, check_concurrent, power_loss, run_command }
 import server/scenarios { count_files_containing, day, main_host, move_clock, start_command, wait }
 import server/scenarios { read_file_bytes }
-import ./commands { ok }
+import ./commands { files_in, ok }
 import ./main
 
 const reads: List<Text> = ["fw list", "fw list at v1", "fw --from-beginning list"]
@@ -281,6 +282,38 @@ test "a query doesn't go ahead of a publication that's waiting for an earlier qu
       expect writer.wait_for_exit(1s) == 0 and reader.wait_for_exit(1s) == 0
       expect reader.stdout().starts_with("v2:")
     }
+  })
+}
+
+test "a slow query doesn't take publications that overtake it for an old head" with scenarios {
+  with_store(() => {
+    operation = each(1..=last_operation)
+    (answer, receipts) = sim.pause_at_file_operation(
+      operation,
+      5s,
+      () => ok("list"),
+      _ => ok("delete r1; publish; delete r2; publish"),
+    )
+
+    if operation == last_operation { expect receipts is none }  // So no operation was left out.
+    expect answer == ok("list at {answer.cut(':').0}")
+  })
+}
+
+test "a backup keeps a publication waiting, but not the queries that come after it" with scenarios {
+  with_store(() => {
+    (files, listing) = (files_in("fw"), ok("list"))
+    writer = main_host().run_function(() => {
+      _lock = io.lock("fw/", shared: true)
+      waiting = start_command("fw 'delete r1; publish'")
+      wait(5s)
+      reader = start_command("fw list")
+      expect reader.wait_for_exit(1s) == 0 and reader.stdout() == listing
+      expect waiting.exit_code() is none and files_in("fw") == files
+      waiting
+    })
+
+    expect writer.wait_for_exit(1s) == 0
   })
 }
 

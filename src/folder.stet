@@ -2,6 +2,8 @@
 // this folder's if it's moved, and another is put in its place.
 import file_details
 import io
+import system { Disk }
+import tasks
 
 // `path` is where it was when it was opened.
 pub type Folder { opened: io.Folder, path: Path }
@@ -14,11 +16,39 @@ pub fn Folder.open_to_edit(path: Path) -> Folder {
   Folder { opened: io.Folder.open_to_edit(path), path }
 }
 
+// Takes the lock that flock(1) does. Shared holders that keep overlapping would keep an exclusive
+// one out for ever, so it puts up a sign while it waits, and new ones give way. The sign is a lock
+// on a byte of the folder, which needs no file, goes with its process, and is seen without being
+// held. It only sets the order, so a disk that can't show it is no reason to fail.
 pub fn Folder.lock(self, is_shared: Bool) -> io.Lock {
   claim if succeeds { io.Folder.lock(shared: is_shared) returned _ }
 
-  @opened.lock(shared: is_shared)
+  if is_shared {
+    @give_way()
+    return @opened.lock(shared: true)
+  }
+
+  _ = Disk.lock(@opened.handle, 0, 1, :shared)
+  lock = @opened.lock()
+  _ = Disk.lock(@opened.handle, 0, 1, :unlock)
+  lock
 }
+
+// This is ample for other queries to let go. A writer that's still waiting is held up by something
+// like a backup, which needn't stop queries too.
+const longest_give_way = 250ms
+
+// It also ends once the folder changes, so that a stream of writers can't hold up every query.
+fn Folder.give_way(self) {
+  if not @is_writer_waiting() { return }
+  before = @opened.stat()
+  deadline = Clock.monotonic() + longest_give_way
+  while @is_writer_waiting() and @opened.stat() == before and Clock.monotonic() < deadline {
+    if tasks.sleep(1ms) is not :woke { return }
+  }
+}
+
+fn Folder.is_writer_waiting(self) -> Bool { Disk.is_locked(@opened.handle, 0, 1) is :locked }
 
 // What messages and claims call a file.
 pub fn Folder.name_of(self, name: Str) -> Text { @opened.name_of(name) }

@@ -20,6 +20,7 @@ import bytes { Bytes }
 import clock { random_id }
 import file_trees
 import io
+import system { Disk }
 import ./difference
 import ./folder { Folder }
 import ./frame
@@ -101,10 +102,9 @@ pub fn Store.find(path: Path, baseline_interval: Interval? = none) -> Store {
   }
 
   folder = open_to_read(path)
-  _lock = folder.lock(is_shared: true)
-  head = read_head(folder)
-  check_log(folder, head.latest)
-  Store { folder: path, id: head.store(), baseline_interval }
+  id = wait_for_head(folder).store()
+  _ = OpenStore { folder: take folder, id }.view()
+  Store { folder: path, id, baseline_interval }
 }
 
 fn empty_head(store: StoreId?) -> Head { Head { latest: origin(store) } }
@@ -131,17 +131,29 @@ fn open_to_read(path: Path) -> Folder {
   Folder.open_to_read(path) catch io.Error { reason: :missing, .. } { fail Problem.not_a_store }
 }
 
-// This waits for a publication that's under way, which has its time already. Otherwise a query for
-// that time could give one answer now and another later.
 pub fn OpenStore.view(self) -> View {
-  claim before read_view(_, _) { Folder.lock returned _ }
-  claim if succeeds { result.head.store() == @id }
+  claim before read_head(_) { Folder.lock returned _ }
   claim if succeeds {
-    any read_view(_, _) returned view { result.head == view.head }
+    read_head returned result.head and result.head.store() == @id
   }
 
-  _lock = @folder.lock(is_shared: true)
-  read_view(@folder, @id)
+  claim if succeeds { check_log(latest: result.head.latest) returned _ }
+
+  head = wait_for_head(@folder)
+
+  // The check can be long, so it doesn't hold the lock. Publications that are made meanwhile can
+  // then make it fail, so a failure only counts if it's repeated with the lock.
+  check_head(@folder, head, @id) catch _ {
+    _lock = @folder.lock(is_shared: true)
+    read_view(@folder, @id)
+  }
+}
+
+// This waits for a publication that's under way, which has its time already. Otherwise a query for
+// that time could give one answer now and another later.
+fn wait_for_head(folder: Folder) -> Head {
+  _lock = folder.lock(is_shared: true)
+  read_head(folder)
 }
 
 // Checks the changes against the latest rules, and makes them the next version.
@@ -172,6 +184,7 @@ fn Store.commit(self, request: Request) -> Receipt {
     files.read,
     io.Folder.open_to_edit,
     io.Folder.lock,
+    Disk.lock,
     io.Folder.open_appender,
     io.Folder.save,
     io.Folder.save_new,
@@ -348,7 +361,10 @@ fn read_view(folder: Folder, id: StoreId?) -> View {
   claim if succeeds { read_head returned result.head }
   claim if succeeds { check_log(latest: result.head.latest) returned _ }
 
-  head = read_head(folder)
+  check_head(folder, read_head(folder), id)
+}
+
+fn check_head(folder: Folder, take head: Head, id: StoreId?) -> View {
   if head.store() != id { fail Problem.different_store }
   check_log(folder, head.latest)
   View { folder, head }
@@ -372,7 +388,7 @@ fn read_head(folder: Folder) -> Head {
 }
 
 // Checks that the log goes with the head. A head from an older backup would hide acknowledged
-// publications, and then have them cut off. The caller has the lock, so the log isn't growing.
+// publications, and then have them cut off.
 fn check_log(folder: Folder, latest: Mark) {
   claim never uses files except [files.read]
 
