@@ -1,10 +1,7 @@
 # Notes
 
 ## Open questions
-- Should a rule that `restore` brings back from deletion have its old id? `compare latest WHEN`
-  lists it under that id, but a deleted rule's id never comes back, which rule 4 rests on. So it's
-  inserted under a new id. `compare` then shows it as deleted and inserted between WHEN and the
-  restored version, and so restoring the same WHEN again publishes again, with another new id.
+None.
 
 ## Rules that must always hold
 1. Once I'm told that my change set is published, it survives whole, whenever the program is killed.

@@ -129,6 +129,10 @@ it's refused. **A rule that was deleted since WHEN comes back under a new id,** 
 because a deleted id is never used again. `compare` goes by ids, so it shows that rule as deleted
 and inserted between v2 and v4, and a second `restore v2` would replace it once more.
 
+**Input that's cut short can name another version.** A last line needs no line ending, so
+`restore v12` that loses its last character restores v1. Check what a script sends, or give
+`restore` on the command line.
+
 A restore takes about as long as publishing the same changes, and other users wait for it. With
 5,000 rules it took up to 0.05 s. With 100,000 it took 0.06 s for a few differences, 2.5 s to delete
 every rule, and 15 s when they had all been shuffled and edited.
@@ -147,6 +151,8 @@ that warning. The limit is that a wrong clock shows only once a publication find
 `log` has every publication, `head` says how much of it is published and which versions kept a
 reading, and `baseline-N` is a full copy of version N. All have checksums. To back up a store that's
 in use, hold its lock, as in `flock -s fw cp -a fw backup`, and restore all of its files together.
+**A hard-linked copy, as from `cp -al`, is no backup:** it shares the log, so publishing in either
+folder can erase the other's versions.
 
 You may move the folder aside and put another in its place, or point a link elsewhere, at any time.
 A statement that's under way keeps to the folder that it opened, so a publication goes wholly into
@@ -168,7 +174,8 @@ isn't searched, and has nothing erased.
 
 A baseline is saved after every 1,000 changes, or a tenth of the number of rules if that's more.
 `--baseline-every N` sets that for one run, and `--from-beginning` makes its queries ignore them.
-You may remove any baseline once `verify` has passed, and a damaged one is skipped with a warning.
+**So `--from-beginning verify` checks no baseline,** and passes even if they're damaged. You may
+remove any baseline once `verify` has passed, and a damaged one is skipped with a warning.
 Each publication first erases whatever an interrupted one left in the folder. It removes a
 `baseline-N` that the head doesn't list only if that holds a whole baseline of version N. Any other
 is left as it is, and if a new baseline needs its name, the publication warns and goes without one.
