@@ -72,8 +72,8 @@ None.
   slower, and a run's start takes twice that.
 - A publication opens the folder before it waits for the lock. If the folder is moved aside during
   that wait, the publication goes into the moved one, with no warning.
-- A run's store is the one that's there when it starts, before it reads any input. One with an id and
-  one without are different stores.
+- A run's store is the one that's there when it starts, before it reads any input. One with an id
+  and one without are different stores.
 - A store's files may be symbolic links to other places in its folder. If such a folder is moved
   while a statement runs, that may fail.
 - A baseline that can't be saved gets a warning, and the publication goes ahead.

@@ -22,6 +22,7 @@ pub fn Folder.open_to_edit(path: Path) -> Folder {
 // held. It only sets the order, so a disk that can't show it is no reason to fail.
 pub fn Folder.lock(self, is_shared: Bool) -> io.Lock {
   claim if succeeds { io.Folder.lock(shared: is_shared) returned _ }
+  claim never uses files except [files.read, io.Folder.lock, Disk.lock]
 
   if is_shared {
     @give_way()

@@ -531,6 +531,10 @@ fn remove_leftovers(folder: Folder, head: Head) {
 
 // Nobody else is saving a head or a baseline, since the caller has the lock.
 fn remove_if_half_saved(folder: Folder, name: Str) {
+  // It removes only hidden files, and so never the head, the log or a baseline.
+  claim never uses files except [Folder.remove]
+  claim before Folder.remove(_, removed) { removed.starts_with(".") }
+
   is_ours = name.starts_with(".head.") or name.starts_with(".baseline-")
   if is_ours and file_trees.is_unfinished(name) { folder.remove(name) }
 }
