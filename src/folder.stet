@@ -55,7 +55,11 @@ fn Folder.is_writer_waiting(self) -> Bool { Disk.is_locked(@opened.handle, 0, 1)
 pub fn Folder.name_of(self, name: Str) -> Text { @opened.name_of(name) }
 
 pub fn Folder.list_names(self) -> List<Text> { @opened.list_names() }
-pub fn Folder.stat(self, name: Str) -> io.Stat? { @opened.stat(@follow(name)) }
+
+pub fn Folder.stat(self, name: Str) -> io.Stat? {
+  target = @follow(name) catch io.Error { reason: :missing, .. } { return none }
+  @opened.stat(target)
+}
 
 pub fn Folder.read(self, name: Str) -> List<u8> {
   claim if succeeds {

@@ -477,3 +477,13 @@ test "a store's files may be links to other places in its folder" with scenarios
     expect run_command("fw/kept verify").stdout == ok("verify")
   })
 }
+
+test "a link to nothing that's named like a baseline gets no warning" with scenarios {
+  with_store(() => {
+    main_host().run_function(() => {
+      file_details.make_symlink_below(io.Folder.open_to_edit("fw"), "baseline-9", "nowhere")
+    })
+
+    expect ok("delete r1; publish") == "published v2\n"
+  })
+}
