@@ -149,10 +149,12 @@ that warning. The limit is that a wrong clock shows only once a publication find
 
 ## The files
 `log` has every publication, `head` says how much of it is published and which versions kept a
-reading, and `baseline-N` is a full copy of version N. All have checksums. To back up a store that's
-in use, hold its lock, as in `flock -s fw cp -a fw backup`, and restore all of its files together.
-**A hard-linked copy, as from `cp -al`, is no backup:** it shares the log, so publishing in either
-folder can erase the other's versions.
+reading, and `baseline-N` is a full copy of version N. All have checksums.
+
+### Backing up and replacing a store
+To back up a store that's in use, hold its lock, as in `flock -s fw cp -a fw backup`, and restore
+all of its files together. **A hard-linked copy, as from `cp -al`, is no backup:** it shares the
+log, so publishing in either folder can erase the other's versions.
 
 You may move the folder aside and put another in its place, or point a link elsewhere, at any time.
 A statement that's under way keeps to the folder that it opened, so a publication goes wholly into
@@ -160,30 +162,47 @@ the one that you moved, or fails. The run's next statement looks in the new fold
 holds a different store from the one that the run began with, exits with 3 and changes nothing. To
 overwrite files within a folder that's in use, hold its lock with `flock fw`.
 
-`init` gives a store a random id, which its head, publications and baselines all carry, so it can be
-moved or copied whole. With another store's log, statements exit with 3 and change nothing. The
-limit is that copies of one store aren't told apart, and nor are stores that were made before there
-were ids. Those work as before, but once this program has written to a store, an older one can't
-read it.
-
-A head from an old backup is refused if the log has a whole publication of this store that's two or
-more versions past it, whatever else is damaged. Every statement then exits with 3, and changes
-nothing. **If no such publication is whole, an old head passes for a crash,** and the next
-publication erases all that's past it, with no warning. A log that ends exactly where the head says
-isn't searched, and has nothing erased.
-
-A baseline is saved after every 1,000 changes, or a tenth of the number of rules if that's more.
-`--baseline-every N` sets that for one run, and `--from-beginning` makes its queries ignore them.
-**So `--from-beginning verify` checks no baseline,** and passes even if they're damaged. You may
-remove any baseline once `verify` has passed, and a damaged one is skipped with a warning.
-Each publication first erases whatever an interrupted one left in the folder. It removes a
-`baseline-N` that the head doesn't list only if that holds a whole baseline of version N. Any other
-is left as it is, and if a new baseline needs its name, the publication warns and goes without one.
-To keep the rules private, set the folder's permissions, since a new baseline doesn't inherit the
-other files'.
+### Baselines
+A baseline is saved after every 1,000 changes, or a tenth of the number of rules if that's more. If
+it can't be saved, the publication warns and goes ahead without it. `--baseline-every N` sets the
+number for one run, and `--from-beginning` makes that run's queries ignore baselines. **So
+`--from-beginning verify` checks no baseline,** and passes even if they're damaged. You may remove
+any baseline once `verify` has passed, and a damaged one is skipped with a warning. To keep the
+rules private, set the folder's permissions, since a new baseline doesn't inherit the other files'.
 
 With 5,000 rules and 100,000 changes, `list` took 10 ms and a publication 4 ms. With 100,000 rules
 they took up to 0.7 s, and `verify` took 9 s.
+
+### What a crash leaves
+The bytes of a publication that was killed or failed may stay in the folder, though no query shows
+them. The next publication erases them. It removes a `baseline-N` that the head doesn't list only if
+that holds a whole baseline of version N, even another store's. Any other is left as it is, and if a
+new baseline needs its name, the publication warns and goes without one. If a leftover can't be
+removed, or a file that's named like one can't be read, the publication warns and goes ahead, and
+the next one tries again.
+
+### An old head
+Nothing rebuilds a head that's lost or out of date. One from an old backup is refused if the log has
+a whole publication of this store that's two or more versions past it, whatever else is damaged.
+Every statement then exits with 3 and changes nothing, and the message says where to cut the log if
+you want to give the later publications up.
+
+**If no such publication is whole, an old head passes for a crash,** and the next publication erases
+all that's past it, with no warning. That's so for a head that lacks only the last publication, and
+later baselines make no difference. A log that ends exactly where the head says isn't searched, and
+has nothing erased.
+
+### Another store's files
+`init` gives a store a random id, which its head, publications and baselines all carry, so it can be
+moved or copied whole. If the log's first publication is whole and another store's, every statement
+exits with 3 and changes nothing. Another store's publication further in stops only the statements
+that read it, as damage does. So a publication may still be added to another store's log, if that
+log's first publication is damaged and the latest version has a baseline. Another store's baseline
+counts as damaged.
+
+The limit is that copies of one store aren't told apart, and nor are stores that were made before
+there were ids. This program reads and adds to those older stores, but once it has written to a
+store, an older program can't read it.
 
 ## What's proved
 These are about the statements that finish. It isn't proved that the program never panics or hangs.
