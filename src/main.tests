@@ -487,3 +487,70 @@ test "a link to nothing that's named like a baseline gets no warning" with scena
     expect ok("delete r1; publish") == "published v2\n"
   })
 }
+
+test "one store goes through changes, queries and refusals, and then loses its files"
+    with scenarios {
+  scenarios.run(main, autostart: false, () => {
+    expect run_command("fw init") == CommandResult {}
+    secure_web = "allow from ::/0 to 2001:db8::/32 port 80-443"
+    low_ports = "block from any to any port 0-1023"
+    statements = lines([
+      "insert block from ::ffff:10.6.0.0/112; insert {ssh}; insert {secure_web}",
+      "insert block port 0-1023; publish",
+      "delete r1; publish",
+      "match at v1 from 10.6.0.9 to 192.0.2.1 port 22",
+      "match from ::ffff:10.6.0.9 to 192.0.2.1 port 22",
+      "match from ::ffff:192.0.2.9 to 2001:db8::1 port 443",
+      "match from 2001:db8::2 to 2001:db8::1 port 1024",
+      "list at v1 where allow port 443",
+      "compare v1 v2",
+      "verify",
+    ])
+    expect ok(statements, "--baseline-every 2") == lines([
+      "published v1, inserting r1 to r4",
+      "published v2",
+      "v1: block",
+      "1 r1 block from 10.6.0.0/16 to any port any",
+      "v2: allow",
+      "1 r2 {ssh}",
+      "v2: block",
+      "3 r4 {low_ports}",
+      "v2: no rule matches",
+      "v1: 1 of 4 rules",
+      "3 r3 {secure_web}",
+      "v1 to v2: 1 difference",
+      "deleted r1 at 1: block from 10.6.0.0/16 to any port any",
+      "verified the log up to v2, and 1 baseline",
+    ])
+
+    expect run_command("fw 'edit r2 block; insert allow first; insert allow before r1; publish'")
+      == failure(1, "the change set is refused: r1 has been deleted")
+    canceled = "insert allow; delete new1; publish; compare v2 v3; changes v2 v3 brief; delete r2"
+    expect run_command("fw '{canceled}'") == CommandResult {
+      ..failure(1, "dropped 1 change without a publish"),
+      stdout: lines([
+        "published v3, inserting r5",
+        "v2 to v3: 0 differences",
+        "v2 to v3: 1 difference",
+        "v3 inserted and deleted r5",
+      ]),
+    }
+
+    expect run_command("fw init") == failure(1, "this folder has a history already")
+
+    write_file("fw/baseline-1", "junk\n")
+    damage = "baseline-1 is damaged, and can safely be removed"
+    expect run_command("fw 'list; verify'") == CommandResult {
+      exit_code: 3,
+      stdout: lines(["v3: 3 rules", "1 r2 {ssh}", "2 r3 {secure_web}", "3 r4 {low_ports}"]),
+      stderr: lines(["rulehist: warning: skipping a baseline: {damage}", "rulehist: {damage}"]),
+    }
+
+    write_file("fw/log", "junk\n")
+    expect run_command("fw --from-beginning 'list at v0; list at v1'")
+      == CommandResult { ..failure(3, "the log is damaged at v1"), stdout: "v0: 0 rules\n" }
+    write_file("fw/head", "junk\n")
+    expect run_command("fw 'insert allow; publish'")
+      == failure(3, "the store's head file is damaged or missing")
+  })
+}
