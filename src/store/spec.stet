@@ -1,4 +1,4 @@
-// What an undamaged store holds, for the claims in store.stet. None of this runs.
+// What an undamaged store holds, for the claims in the other parts. None of this runs.
 part of store
 
 // A whole history. `snapshots[v]` is version v, `publications[v]` turns that into the next one, and
