@@ -79,7 +79,7 @@ A publication is a change set's or a restore's.
 
 **The folder**
 - A query gives way to a waiting publication for a quarter of a second at most. So while a backup
-  keeps a publication waiting, each query is that much slower, and a run's start takes twice that.
+  keeps a publication waiting, each query and each run's start is that much slower.
 - A publication opens the folder before it waits for the lock. If the folder is moved aside during
   that wait, the publication goes into the moved one, with no warning.
 - A store's files may be symbolic links to other places in its folder. If such a folder is moved

@@ -3,7 +3,7 @@ import addr
 import system { FakeDisk }
 import ./rule { Action, Packet, Ports, Rule }
 import ./rule_set { Change, Place }
-import ./store { Store }
+import ./store { new_store }
 
 with Fs, Disk, FileInfo, FileControl = FakeDisk.new()
 
@@ -127,21 +127,21 @@ test "an audit agrees with match, from baselines or from the beginning" (
   skipped: (Count, Count),
   asked: (Action?, Traffic),
 ) {
-  fw = Store.create("fw", interval)
+  fw = new_store(interval)
   opened = fw.open()
-  var versions: List<history.Snapshot> = [opened.view().snapshot(:latest)]
+  var versions: List<history.Snapshot> = [opened.checked_view().snapshot(:latest)]
   insertions = opening.map(((action, traffic)) => Step.insert(action, traffic, 0))
   for change_set in [insertions] + steps.chunks(size).map(chunk => copy chunk) {
     if change_set.is_empty() { continue }
     var ids = versions[versions.size - 1].rules.entries.map(entry => entry.id)
     _ = fw.publish(change_set.map(step => step.change(edit ids)))
-    versions.push(opened.view().snapshot(:latest))
+    versions.push(opened.checked_view().snapshot(:latest))
   }
 
   first = min(skipped.0, versions.size) - 1
   last = max(first, versions.size - skipped.1)
   for filter in [asked.1.parts(asked.0), Parts {}] {
-    for view in [opened.view(), opened.view().without_baselines()] {
+    for view in [opened.checked_view(), opened.checked_view().without_baselines()] {
       var walk = Span.new(view, view.advance(view.beginning(), :version(first)), last)
       expect stretches(edit walk, filter) == plain_stretches(versions[first..last + 1], filter)
     }

@@ -63,11 +63,10 @@ fn run(options: Options, edit line_number: Int?) {
 
   statements = words.join(options.words)
   if options.words is ["init"] {
-    _ = Store.create(options.store.path())
+    Store.create(options.store.path())
     return
   }
 
-  // A wrong folder is reported before the user types anything.
   store = Store.find(options.store.path(), options.baseline_every)
   var session = Session.new(store, options.from_beginning)
   if options.words.is_empty() {

@@ -1,7 +1,7 @@
 // A small world of 8 addresses and 4 ports, where a model can try every packet.
 import system { FakeDisk }
 import ./rule { Action }
-import ./store { Store }
+import ./store { Store, new_store }
 
 with Fs, Disk, FileInfo, FileControl = FakeDisk.new()
 
@@ -46,7 +46,7 @@ fn every_flow() -> List<Flow> {
 }
 
 fn store_with(rules: [(Action, Traffic)]) -> Store {
-  fw = Store.create("fw")
+  fw = new_store()
   _ = fw.publish(rules.map(((action, traffic)) => {
     [:change(change)] =
       language.parse_line("insert {action.name} {traffic.words()}") else panic("not a change")
@@ -58,7 +58,7 @@ fn store_with(rules: [(Action, Traffic)]) -> Store {
 
 fn ask(fw: Store, words: Str) -> List<Text> {
   [:query(query)] = language.parse_line(words) else panic("not a query")
-  answer(fw.open().view(), query).lines().map(line => "{line}")
+  answer(fw.open().checked_view(), query).lines().map(line => "{line}")
 }
 
 test "match shows the first rule that covers the packet" (

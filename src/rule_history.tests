@@ -1,7 +1,7 @@
 import system { FakeDisk }
 import ./model { Model, Small, Step, first_steps }
 import ./rule { Action, Ports }
-import ./store { Store }
+import ./store { new_store }
 
 with Fs, Disk, FileInfo, FileControl = FakeDisk.new()
 
@@ -16,7 +16,7 @@ test "a trace agrees with the model, from baselines or from the beginning" (
   interval: Small,
   traced: Small,
 ) {
-  fw = Store.create("fw", interval)
+  fw = new_store(interval)
   var state = Model {}, expected = List<(Int, Difference?)>()
   for change_set in (first_steps() + steps).chunks(size) {
     next = state.after(change_set) else continue
@@ -38,7 +38,7 @@ test "a trace agrees with the model, from baselines or from the beginning" (
   }
 
   opened = fw.open()
-  for view in [opened.view(), opened.view().without_baselines()] {
+  for view in [opened.checked_view(), opened.checked_view().without_baselines()] {
     if traced > state.ids_used {
       expect events(view, traced) fails NoSuchRule { .. }
     } else {
@@ -56,7 +56,7 @@ test "a span's events are the traces of all the rules that pass the filter" (
   action: Action?,
   port: Small?,
 ) {
-  fw = Store.create("fw", interval)
+  fw = new_store(interval)
   var states: List<Model> = [Model {}]
   for change_set in (first_steps() + steps).chunks(size) {
     states.push(states[states.size - 1].after(change_set) else continue)
@@ -68,7 +68,7 @@ test "a span's events are the traces of all the rules that pass the filter" (
   opened = fw.open()
   var expected = List<Event>()
   for id in 1..=states[last].ids_used {
-    for event in events(opened.view(), id) {
+    for event in events(opened.checked_view(), id) {
       version = event.stamp.version
       is_kept = (states[version - 1].rows + states[version].rows).any(row => {
         row.id == id and (action else row.action) == row.action and (port else row.port) == row.port
@@ -81,7 +81,7 @@ test "a span's events are the traces of all the rules that pass the filter" (
   }
 
   filter = Parts { action, ports: port.map(only => Ports { low: u16(only), high: u16(only) }) }
-  for view in [opened.view(), opened.view().without_baselines()] {
+  for view in [opened.checked_view(), opened.checked_view().without_baselines()] {
     var walk = Span.new(view, view.advance(view.beginning(), :version(first)), last)
     expect events_in(edit walk, filter) == expected.sorted_by(event => event.stamp.version)
   }

@@ -60,7 +60,7 @@ fn Session.run(edit self, statement: Statement) {
 
 fn Session.answer(self, query: Query) -> Text {
   opened = @store.open()
-  view = opened.view()
+  view = opened.checked_view()
   queries.answer(if @is_from_beginning { view.without_baselines() } else { view }, query)
 }
 

@@ -32,7 +32,7 @@ import ./rule_set { Change, Id, Refusal, RuleSet }
 import ./warning
 
 // One store, and where to look for it. Any other that's found there is refused.
-pub type Store { folder: Path, id: StoreId?, baseline_interval: Interval? }
+pub type Store { path: Path, id: StoreId?, baseline_interval: Interval? }
 
 pub type Problem =
   | not_a_store

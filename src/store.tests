@@ -7,7 +7,10 @@ with Fs, Disk, FileInfo, FileControl = FakeDisk.new()
 
 const append = Change.insert(Rule { action: :allow }, :last)
 
-fn new_store(baseline_interval: Interval? = none) -> Store { Store.create("fw", baseline_interval) }
+pub fn new_store(baseline_interval: Interval? = none, path: Path = "fw") -> Store {
+  Store.create(path)
+  Store.find(path, baseline_interval)
+}
 
 // As an earlier program would have made it.
 fn store_without_id(baseline_interval: Interval? = none) -> Store {
@@ -17,10 +20,10 @@ fn store_without_id(baseline_interval: Interval? = none) -> Store {
 
 fn Store.head(self) -> Head {
   opened = @open()
-  opened.view().head
+  opened.checked_view().head
 }
 
-fn Store.snapshot(self, as_of: AsOf) -> Snapshot { @open().view().snapshot(as_of) }
+fn Store.snapshot(self, as_of: AsOf) -> Snapshot { @open().checked_view().snapshot(as_of) }
 
 fn Store.ids(self, as_of: AsOf) -> List<Id> {
   @snapshot(as_of).rules.entries.map(entry => entry.id)
@@ -69,7 +72,7 @@ test "a log that has lost its last publication is damaged, and isn't built on" {
 
 test "creating a store never erases a history, even one that has lost a file" {
   store = new_store()
-  _ = Store.create("fw")
+  Store.create("fw")
   _ = store.publish([append])
   io.remove(each("fw/head", "fw/log", "fw/other"))
   expect Store.create("fw") fails Problem.not_empty
@@ -94,13 +97,13 @@ test "a first publication that was interrupted doesn't count as a history" {
 
 test "a folder that isn't a store isn't taken for an empty one" {
   io.make_folders("empty")
-  store = Store { folder: each("empty", "missing"), id: none, baseline_interval: none }
-  expect Store.find(store.folder) fails Problem.not_a_store
+  store = Store { path: each("empty", "missing"), id: none, baseline_interval: none }
+  expect Store.find(store.path) fails Problem.not_a_store
   expect store.head() fails Problem.not_a_store
   expect store.publish([append]) fails Problem.not_a_store
 }
 
-fn Store.verify(self) -> Int { @open().view().verify() }
+fn Store.verify(self) -> Int { @open().checked_view().verify() }
 
 fn Store.baseline_versions(self) -> List<Version> {
   @head().baselines.map(mark => mark.stamp.version)
@@ -116,7 +119,7 @@ test "a replay starts from the newest baseline that's early enough" {
   store = new_store(3)
   for _ in 0..8 { _ = store.publish([append]) }
   opened = store.open()
-  view = opened.view()
+  view = opened.checked_view()
   expect List.filled_by(9, v => view.advance(view.beginning(), :version(v)).changes_replayed)
     == [0, 1, 2, 0, 1, 2, 0, 1, 2]
   expect view.without_baselines().advance(view.beginning(), :latest).changes_replayed == 8
@@ -170,8 +173,8 @@ test "every version is the model's, from a baseline or from the beginning" (
   }
 
   opened = store.open()
-  quick = opened.view()
-  slow = opened.view().without_baselines()
+  quick = opened.checked_view()
+  slow = opened.checked_view().without_baselines()
   for version, expected in models {
     snapshot = slow.snapshot(:version(version))
     expect snapshot.rules.entries.map(entry => (Int(entry.id), "{entry.rule}"))
@@ -399,7 +402,7 @@ test "a replay that goes on from an earlier version ends up the same" {
   store = new_store(3)
   for _ in 0..7 { _ = store.publish([append]) }
   opened = store.open()
-  view = opened.view()
+  view = opened.checked_view()
   first = each(0..=7)
   second = each(first..=7)
   expect view.advance(view.advance(view.beginning(), :version(first)), :version(second)).snapshot
@@ -425,13 +428,13 @@ test "a history that has lost its head is reported as damaged" {
   expect store.head() fails Problem.damaged_head
 }
 
-fn Store.save_head(self, head: Head) { save_head(Folder.open_to_edit(@folder), head) }
+fn Store.save_head(self, head: Head) { save_head(Folder.open_to_edit(@path), head) }
 
 // Writes a log whose checksums are all right, and a head that ends where it does.
 fn Store.forge_log(self, publications: [Publication]) {
   var latest = Mark {}
   for publication in publications {
-    log_size = append_to_log(Folder.open_to_edit(@folder), latest, publication)
+    log_size = append_to_log(Folder.open_to_edit(@path), latest, publication)
     latest = Mark { stamp: publication.stamp, log_size }
   }
 
@@ -449,7 +452,7 @@ test "a publication that's skipped, repeated or back-dated is damage, even with 
 
   // This is how `versions` and `trace` read the log.
   opened = store.open()
-  var log = opened.view().whole_log()
+  var log = opened.checked_view().whole_log()
   expect log.next() == inserting(1, 10)
   expect log.next() fails Problem.damaged_log(2)
 
@@ -488,7 +491,9 @@ test "the log of a copy that went its own way doesn't answer for the version tha
 
   expect store.ids(:version(1)) == [1]
   opened = store.open()
-  expect opened.view().without_baselines().snapshot(:version(1)) fails Problem.damaged_log(1)
+  expect opened.checked_view().without_baselines().snapshot(:version(1)) fails Problem.damaged_log(
+    1
+  )
 }
 
 test "verify finds a head that puts a baseline at the wrong place in the log" {
@@ -589,7 +594,7 @@ test "a file that can't be read is left, and doesn't shield the leftovers beside
 type Sizes = List<model.Small> where 1 <= it.size <= 5
 
 fn store_of(folder: Path, action: Action, sizes: [model.Small], interval: Interval) -> Store {
-  store = Store.create(folder, interval)
+  store = new_store(interval, folder)
   for size in sizes {
     _ = store.publish(List.filled(size, Change.insert(Rule { action }, :last)))
   }
@@ -638,8 +643,9 @@ test "another store's files give this store's own answers or a failure" (
     if version == sizes.size { queries.push(:latest) }
     for as_of in queries {
       expect (store.snapshot(as_of) catch Problem(_) { expected }) == expected
-      expect (store.open().view().without_baselines().snapshot(as_of) catch Problem(_) { expected })
-        == expected
+      expect (store.open().checked_view().without_baselines().snapshot(as_of) catch Problem(_) {
+        expected
+      }) == expected
     }
   }
 
@@ -666,7 +672,7 @@ test "an empty store doesn't take another's one publication for its own interrup
 test "creating an empty store again changes nothing" {
   _ = new_store()
   files = copy Fs.files
-  _ = Store.create("fw")
+  Store.create("fw")
   expect Fs.files == files
 }
 

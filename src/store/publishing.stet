@@ -52,7 +52,8 @@ fn Store.commit(self, request: Request) -> Receipt {
   claim before try_save_baseline(_, _) { append_to_log returned _ }
 
   // It keeps everyone else out before it looks at the history or the clock.
-  claim before read_view(_, _) { Folder.lock(is_shared: false) returned _ }
+  claim before View.plan(view, _, _) { read_checked_head returned view.head }
+  claim before read_head(_) { Folder.lock(is_shared: false) returned _ }
   claim before Clock.now() { Folder.lock(is_shared: false) returned _ }
 
   // The version's time comes from the clock.
@@ -77,7 +78,7 @@ fn Store.commit(self, request: Request) -> Receipt {
 
   // Nothing is written for a change set that's refused.
   claim before remove_leftovers(_, head) {
-    (any read_view(_, _) returned view { view.head == head })
+    read_checked_head returned head
       and any Snapshot.after(_, accepted) returned _ {
         request.is_met_by(accepted.changes) and Stamp.next returned accepted.stamp
       }
@@ -89,20 +90,21 @@ fn Store.commit(self, request: Request) -> Receipt {
   // What it logs is this change set, after the latest version, and any baseline is what that gives.
   // The new head adds just those. So the files hold a history again (see `publishing_extends`).
   claim before append_to_log(_, latest, written) {
-    request.is_met_by(written.changes) and any read_view(_, _) returned view {
-      latest == view.head.latest and every past: Past {
-        if view.has_read(past) {
-          last Snapshot.after returned next
-            and past.snapshots[past.latest()].leads_to(written, next)
+    request.is_met_by(written.changes)
+      and any View.plan(view, _, _) returned _ {
+        latest == view.head.latest and every past: Past {
+          if view.has_read(past) {
+            last Snapshot.after returned next
+              and past.snapshots[past.latest()].leads_to(written, next)
+          }
         }
       }
-    }
   }
 
   // For a restore, that next version has the rules that stood then.
   claim before append_to_log(_, _, _) {
     if request is :restore(as_of, _) {
-      any read_view(_, _) returned view {
+      any View.plan(view, _, _) returned _ {
         every past: Past {
           if view.has_read(past) {
             last Snapshot.after returned next and past.is_restored_by(next.rules, as_of)
@@ -113,7 +115,7 @@ fn Store.commit(self, request: Request) -> Receipt {
   }
 
   claim before save_head(_, head) {
-    any read_view(_, _) returned view {
+    any View.plan(view, _, _) returned _ {
       any append_to_log(_, _, written) returned log_size {
         head.extends(view.head, Mark { stamp: written.stamp, log_size })
           and head.lags == view.head.lags.after(written)
@@ -140,12 +142,9 @@ fn Store.commit(self, request: Request) -> Receipt {
     save_head,
   ]
 
-  folder = Folder.open_to_edit(@folder) catch io.Error { reason: :missing, .. } {
-    fail Problem.not_a_store
-  }
-
+  folder = open_folder(@path, Folder.open_to_edit)
   _lock = folder.lock(is_shared: false)
-  view = read_view(folder, @id)
+  view = View { folder, head: read_checked_head(folder, :store(@id)) }
   Replay { snapshot: previous, changes_replayed, .. } = take view.advance(view.beginning(), :latest)
   first_new_id = previous.rules.next_id
   (changes, wanted) = view.plan(request, previous.rules)
