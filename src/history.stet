@@ -13,7 +13,8 @@ pub type StoreId = Int where it >= 0
 pub data Stamp { version: Version = 0, time: Moment = Moment.epoch(), store: StoreId? = none }
 pub Stamp is Bytes
 
-// `clock_reading` is kept only if the clock was behind the history.
+// `clock_reading` is kept only if the clock was behind the history. Before you add a field, see
+// `stamp_at` in store/log.stet.
 pub data Publication { stamp: Stamp, changes: List<Change>, clock_reading: Moment? = none }
 pub Publication is Bytes { is_saved = true }
 

@@ -686,8 +686,6 @@ test "damage at the start of the log isn't taken for another store's" {
   expect store.verify() fails Problem.damaged_log(1)
 }
 
-// The format orders fields by a hash of their names, so a new one could come before the stamp.
-// Every statement would then read the whole first publication, and a search would miss later ones.
 test "a publication's stamp is found from its first few bytes" (publication: Publication) {
   log = frame.wrap(bytes.encode(publication))
   io.save("log", log)

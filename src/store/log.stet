@@ -107,23 +107,42 @@ fn read_after(log: io.File, previous: Mark, log_size: Size) -> (Publication, Mar
     }
   }
 
-  header = try log.read_exact(previous.log_size, frame.header_size)
-  size = try frame.size(header, try Size.of(log_size - previous.log_size))
-  framed = try log.read_exact(previous.log_size, size)
-  prove every past: Past {
-    v = previous.stamp.version
+  (publication, end) = try publication_at(log, previous.log_size, log_size)
+  if publication.stamp.store != previous.stamp.store { fail Problem.foreign_log }
+  if not publication.stamp.follows(previous.stamp) { return none }
+  (publication, Mark { stamp: publication.stamp, log_size: end })
+}
+
+// The publication that begins at `start`, of any store or version, and where it ends. It has to be
+// whole in the log's first `log_size` bytes.
+fn publication_at(log: io.File, start: Size, log_size: Size) -> (Publication, Size)? {
+  claim if succeeds and result is some((_, end)) { end <= log_size }
+  claim every past: Past, v: Int {
+    if succeeds
+        and past.is_replay()
+        and 0 <= v < past.latest()
+        and start == past.ends[v]
+        and past.ends[past.latest()] <= log_size
+        and io.holds(log.name, past.log) {
+      result is some((publication, end))
+        and publication == past.publications[v]
+        and end == past.ends[v + 1]
+    }
+  }
+
+  header = try log.read_exact(start, frame.header_size)
+  size = try frame.size(header, try Size.of(log_size - start))
+  framed = try log.read_exact(start, size)
+  prove every past: Past, v: Int {
     if past.is_replay()
-        and past.has(previous)
-        and v < past.latest()
+        and 0 <= v < past.latest()
+        and start == past.ends[v]
         and io.holds(log.name, past.log) {
       frame.holds(framed, past.publications[v])
     }
   }
 
-  publication = try bytes.try_decode<Publication>(try frame.unwrap(framed))
-  if publication.stamp.store != previous.stamp.store { fail Problem.foreign_log }
-  if not publication.stamp.follows(previous.stamp) { return none }
-  (publication, Mark { stamp: publication.stamp, log_size: previous.log_size + size })
+  (try bytes.try_decode<Publication>(try frame.unwrap(framed)), start + size)
 }
 
 // Checks that the log goes with the head. A head from an older backup would hide acknowledged
@@ -146,25 +165,42 @@ fn check_log(folder: Folder, latest: Mark) {
   log = folder.open(log_name) catch io.Error { reason: :missing, .. } { return }
   size = log.size()
 
-  // A statement may need nothing else from the log, so reading its first publication is what finds
-  // another store's. That can be long, and is only read whole if its stamp gives cause.
-  start = origin(latest.stamp.store)
-  if not (stamp_at(log, 0, size) is some(stamp) and stamp.follows(start.stamp)) {
-    _ = read_after(log, start, size)
+  if is_foreign(log, latest.stamp.store, size) { fail Problem.foreign_log }
+  if has_outrun_head(log, latest, size) {
+    fail Problem.outdated_head(latest.stamp.version, latest.log_size)
+  }
+}
+
+// A statement may need nothing else from the log, so looking at its first publication is what finds
+// another store's. That can be long, and is only read whole if its stamp gives cause.
+fn is_foreign(log: io.File, store: StoreId?, log_size: Size) -> Bool {
+  if stamp_at(log, 0, log_size) is some(stamp) and stamp.follows(origin(store).stamp) {
+    return false
   }
 
-  if size == latest.log_size { return }
-  outdated = Problem.outdated_head(latest.stamp.version, latest.log_size)
-  unexplained = if read_after(log, latest, size) is some((_, unpublished)) {
-    if read_after(log, unpublished, size) is not none { fail outdated }
-    unpublished.log_size
-  } else if stamp_at(log, latest.log_size, size) is some(torn) and torn.follows(latest.stamp) {
-    latest.log_size
-  } else {
-    0  // If the log has lost some bytes, later publications may lie before the head's end.
+  publication_at(log, 0, log_size) is some((first, _)) and first.stamp.store != store
+}
+
+// Whether the log has a whole publication that's two or more versions past the head. A crash can
+// leave the next one, but no more.
+fn has_outrun_head(log: io.File, latest: Mark, log_size: Size) -> Bool {
+  if log_size == latest.log_size { return false }
+  unpublished = read_after(log, latest, log_size).map(((_, mark)) => mark)
+  if unpublished is some(mark) and read_after(log, mark, log_size) is not none { return true }
+
+  start = search_start(log, latest, unpublished, log_size)
+  has_later_publication(log, start, log_size, latest.stamp)
+}
+
+// The first offset at which damage could hide a later publication. `unpublished` is the mark of the
+// one just past the head, if that's whole.
+fn search_start(log: io.File, latest: Mark, unpublished: Mark?, log_size: Size) -> Size {
+  if unpublished is some(mark) { return mark.log_size }
+  if stamp_at(log, latest.log_size, log_size) is some(torn) and torn.follows(latest.stamp) {
+    return latest.log_size
   }
 
-  if has_later_publication(log, unexplained, size, latest.stamp) { fail outdated }
+  0  // If the log has lost some bytes, later publications may lie before the head's end.
 }
 
 // How many offsets a search of the log tries for each read.
@@ -195,10 +231,14 @@ fn has_later_publication(log: io.File, from: Size, log_size: Size, latest: Stamp
   false
 }
 
-// A publication's field names and its stamp, which is the first field, fit in this many bytes.
+// A publication's field names and its stamp fit in this many bytes.
 const max_opening_size = 64
 
 // The stamp of the publication that seems to begin at `start`. No checksum has vouched for it.
+//
+// This relies on the stamp being encoded first. The format orders fields by a hash of their names,
+// so a new field of Publication could come before it. Every statement would then read the whole
+// first publication, and a search would miss later ones. A test fails if that happens.
 fn stamp_at(log: io.File, start: Size, log_size: Size) -> Stamp? {
   size = try Size.of(min(log_size - start - frame.header_size, max_opening_size))
   opening = try log.read_exact(start + frame.header_size, size)
