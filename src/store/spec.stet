@@ -154,7 +154,7 @@ pub proof fn history_begins(store: StoreId?, log: List<u8>) {
   })
 }
 
-// So does a store after what `Store.publish` writes, and all of its earlier versions are as they
+// So does a store after what `Store.commit` writes, and all of its earlier versions are as they
 // were.
 pub proof fn publishing_extends(
   past: Past,
