@@ -11,7 +11,7 @@ pub type Query =
   | list(AsOf, filter: Parts)
   | first_match(AsOf, Packet)
   | compare(AsOf, AsOf)
-  | history(Id)
+  | trace(Id)
   | audit(Inquiry)
   | changes(Inquiry)
   | versions
@@ -60,7 +60,7 @@ fn Parser.statement(edit self) -> Statement {
   if @accept("match") { return :query(:first_match(@optional_as_of(), @packet())) }
   if @accept("compare") { return :query(:compare(@as_of(), @as_of())) }
   if @accept("trace") {
-    return :query(:history(@value("a rule, such as r7", parse_id)))
+    return :query(:trace(@value("a rule, such as r7", parse_id)))
   }
 
   if @accept("audit") { return :query(:audit(@inquiry())) }

@@ -47,7 +47,7 @@ Options is cli.Cli {
 
 table Exit    | code: u8 {
   refused     | 1
-  misspelled  | 2
+  malformed   | 2
   storage     | 3
   unconfirmed | 4
   closed_pipe | 141
@@ -97,8 +97,8 @@ fn main() -> u8 {
   var line_number: Int? = none
   run(options, edit line_number) catch failure {
     (exit, message): (Exit, Text) = match failure {
-      SyntaxError(e) => (:misspelled, "{e}")
-      words.Problem(e) => (:misspelled, "{e}")
+      SyntaxError(e) => (:malformed, "{e}")
+      words.Problem(e) => (:malformed, "{e}")
       Refusal(e) => (:refused, "the change set is refused: {e}")
       NoSuchRule(e) => (:refused, "there is no rule r{e.id}")
       Backwards(e) => (:refused, "the span is backwards: v{e.first} is later than v{e.last}")

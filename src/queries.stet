@@ -14,7 +14,7 @@ pub fn answer(view: View, query: Query) -> Text {
     :list(as_of, filter) => list(view.load(as_of), filter)
     :first_match(as_of, packet) => first_match(view.load(as_of), packet)
     :compare(before, after) => compare(view.load(before), view.load(after))
-    :history(id) => trace_rule(view, id)
+    :trace(id) => trace_rule(view, id)
     :audit(inquiry) => list_stretches(view, inquiry)
     :changes(inquiry) => list_changes(view, inquiry)
     :versions => versions(view)

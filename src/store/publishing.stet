@@ -174,8 +174,7 @@ fn write_draft(folder: Folder, head: Head, draft: Draft) -> Receipt {
     }
   }
 
-  // There's no receipt until then. It tells of a clock that's behind just when a reading was
-  // logged.
+  // There's no receipt until then. It says that the clock was behind just when a reading is kept.
   claim if succeeds {
     result.was_clock_behind == (draft.publication.clock_reading is not none)
       and any save_head(_, saved) returned _ { result.version == saved.latest.stamp.version }
