@@ -2,41 +2,23 @@
 import io
 import sim
 import tasks
-import server/scenarios { check_all_or_nothing, check_concurrent, power_loss, run_command }
-import server/scenarios { count_files_containing, day, main_host, move_clock, start_command, wait }
-import server/scenarios { read_file_bytes }
-import ./commands { files_in, ok }
-import ./main
-
-const reads: List<Text> = ["fw list", "fw list at v1", "fw --from-beginning list"]
-
-// With this, every publication writes a baseline.
-const with_baseline = "--baseline-every 1"
+import server/scenarios { check_all_or_nothing, check_concurrent, count_files_containing, day }
+import server/scenarios { main_host, move_clock, power_loss, read_file_bytes, run_command }
+import server/scenarios { start_command, wait }
+import ./commands { files_in, ok, pause_at_each_operation, with_baseline }
+import ./fixtures { reads, with_bad_version, with_baselined_store, with_no_store }
 
 // An address that can be searched for in the files, and how it's stored.
 const marked_address = "7777:7777:7777:7777::"
 const marked_bytes = "wwwwwwww"
 
-// This is more file operations than one publication makes.
-const last_operation = 90
-
-fn with_store(scene: fn()) {
-  scenarios.run(main.main, autostart: false, () => {
-    expect run_command("fw init").exit_code == 0
-    _ = ok("insert allow port 1; insert allow port 2; insert block; publish", with_baseline)
-    scene()
-  })
-}
-
 test "whatever fails, a store is made or can be made again" with scenarios {
-  scenarios.run(main.main, autostart: false, () => {
-    check_all_or_nothing("fw init", reads: ["fw list"])
-  })
+  with_no_store(() => check_all_or_nothing("fw init", reads: ["fw list"]))
 }
 
 test "whatever fails, a change set is published whole or not at all" with scenarios {
   set_time_limit(120s)
-  with_store(() => {
+  with_baselined_store(() => {
     options = each("", with_baseline)
     check_all_or_nothing(
       "fw {options} 'insert block first; move r3 first; delete r1; publish'",
@@ -48,7 +30,7 @@ test "whatever fails, a change set is published whole or not at all" with scenar
 
 test "whatever fails, the exit code says whether the change set may have been published"
     with scenarios {
-  with_store(() => {
+  with_baselined_store(() => {
     code = simulate(() => run_command("fw {with_baseline} 'delete r1; publish'").exit_code)
 
     // Only 4 tells the user to look first. After 3, they may send the change set again.
@@ -58,7 +40,7 @@ test "whatever fails, the exit code says whether the change set may have been pu
 }
 
 test "whatever fails, every acknowledged publication survives" with scenarios {
-  with_store(() => {
+  with_baselined_store(() => {
     outputs = simulate(() => [11, 12].map(port => {
       changes = "insert allow port {port} first; insert block port {port}"
       run_command("fw {with_baseline} '{changes}; publish'").stdout
@@ -79,13 +61,9 @@ test "whatever fails, every acknowledged publication survives" with scenarios {
   })
 }
 
-fn file_names() -> List<Text> {
-  main_host().edit_disk(disk => disk.files.keys()).filter(name => name.starts_with("fw/")).sorted()
-}
-
 test "whatever fails, the next publication erases what an unpublished one wrote" with scenarios {
   set_time_limit(120s)
-  with_store(() => {
+  with_baselined_store(() => {
     // The long change set outlasts the next record in the log, unless it's cut off.
     changes = "insert block port 1; ".repeat(5) + "insert allow from {marked_address}"
     _ = simulate(() => run_command("fw {with_baseline} '{changes}; publish'"))
@@ -96,29 +74,22 @@ test "whatever fails, the next publication erases what an unpublished one wrote"
 
     expect (count_files_containing(marked_bytes) > 0) == was_published
     baselines = if ok("verify").ends_with(" 2 baselines\n") { [1, 2] } else { [1] }
-    expect file_names() == baselines.map(n => "fw/baseline-{n}") + ["fw/head", "fw/log"]
+    expect files_in("fw").keys() == baselines.map(n => "baseline-{n}") + ["head", "log"]
   })
 }
 
 test "a power cut after a kill doesn't leave a head that looks outdated" with scenarios {
   set_time_limit(120s)
-  with_store(() => {
+  with_baselined_store(() => {
     head = read_file_bytes("fw/head")
-    (_, killed) = sim.pause_at_file_operation(
-      each(1..=last_operation),
-      5s,
+    (_, killed) = pause_at_each_operation(
       () => run_command("fw 'delete r1; publish'"),
       caller => sim.kill(caller),
     )
 
     // Only a kill that comes after the head was replaced can leave one that isn't on the disk.
     if killed is none or read_file_bytes("fw/head") == head { return }
-    _ = sim.pause_at_file_operation(
-      each(1..=last_operation),
-      5s,
-      () => run_command("fw 'delete r2; publish'"),
-      _ => power_loss(),
-    )
+    _ = pause_at_each_operation(() => run_command("fw 'delete r2; publish'"), _ => power_loss())
 
     expect ok("verify").starts_with("verified")
   })
@@ -126,7 +97,7 @@ test "a power cut after a kill doesn't leave a head that looks outdated" with sc
 
 test "whatever fails, a reading of the clock lasts just when its changes do" with scenarios {
   set_time_limit(120s)
-  with_store(() => {
+  with_baselined_store(() => {
     move_clock(day * 3650)
     _ = ok("delete r1; publish")
     move_clock(day * -3650)
@@ -137,14 +108,6 @@ test "whatever fails, a reading of the clock lasts just when its changes do" wit
     if code == 0 { expect is_published }
     expect ok("versions").contains("(clock: ") == is_published
     expect run_command("fw list at 2035-01-01T00:00:00Z").stderr.contains("v3") == is_published
-  })
-}
-
-// Runs a test on a v2 from which a restore of v1 has to delete, insert, move and edit.
-fn with_bad_version(scene: fn()) {
-  with_store(() => {
-    _ = ok("delete r1; move r3 first; edit r2 port 8; insert allow; publish")
-    scene()
   })
 }
 
@@ -182,7 +145,7 @@ test "a restore is right whoever else publishes at the same time" with scenarios
 }
 
 test "of several users who restore one version at once, exactly one is published" with scenarios {
-  with_store(() => {
+  with_baselined_store(() => {
     _ = ok("move r3 first; publish")
     codes =
       simulate(only: [], () => tasks.map_index(3, _ => run_command("fw restore v1").exit_code))
@@ -191,7 +154,7 @@ test "of several users who restore one version at once, exactly one is published
 }
 
 test "a change set vanishes with the process that was gathering it" with scenarios {
-  with_store(() => {
+  with_baselined_store(() => {
     before = ok("list")
     user = start_command("fw")
     user.type_text("delete r1\ninsert block first\n")
@@ -216,11 +179,11 @@ test "two commands at once act as if one ran after the other" (
   second: Concurrent,
 ) with scenarios {
   set_time_limit(120s)
-  with_store(() => check_concurrent(first.arguments, second.arguments, reads: reads))
+  with_baselined_store(() => check_concurrent(first.arguments, second.arguments, reads: reads))
 }
 
 test "of several users who delete one rule at once, exactly one is published" with scenarios {
-  with_store(() => {
+  with_baselined_store(() => {
     codes = simulate(only: [], () => tasks.map_index(3, user => {
       run_command("fw 'insert block port {100 + user}; delete r2; publish'").exit_code
     }))
@@ -234,11 +197,8 @@ test "of several users who delete one rule at once, exactly one is published" wi
 
 test "a query for a past time gives the same answer during a publication as after it"
     with scenarios {
-  with_store(() => {
-    operation = each(1..=last_operation)
-    (_, asked) = sim.pause_at_file_operation(
-      operation,
-      5s,
+  with_baselined_store(() => {
+    (_, asked) = pause_at_each_operation(
       () => ok("delete r1; publish"),
       _ => {
         wait(1s)
@@ -248,7 +208,6 @@ test "a query for a past time gives the same answer during a publication as afte
       },
     )
 
-    if operation == last_operation { expect asked is none }  // So no operation was left out.
     if asked is some((query, answer)) { expect ok(query) == answer }
   })
 }
@@ -257,14 +216,11 @@ test "a query for a past time gives the same answer during a publication as afte
 test "a query doesn't go ahead of a publication that's waiting for an earlier query"
     with scenarios {
   set_time_limit(120s)
-  with_store(() => {
+  with_baselined_store(() => {
     (statements, is_new_run) = (each("'delete r1; publish'", "restore v0"), each(false, true))
     batch = start_command("fw")
     wait(1s)
-    operation = each(1..=last_operation)
-    (_, started) = sim.pause_at_file_operation(
-      operation,
-      5s,
+    (_, started) = pause_at_each_operation(
       () => ok("list"),
       _ => {
         writer = start_command("fw {statements}")
@@ -276,7 +232,6 @@ test "a query doesn't go ahead of a publication that's waiting for an earlier qu
       },
     )
 
-    if operation == last_operation { expect started is none }  // So no operation was left out.
     if started is some((writer, reader)) {
       reader.close_input()
       expect writer.wait_for_exit(1s) == 0 and reader.wait_for_exit(1s) == 0
@@ -286,22 +241,16 @@ test "a query doesn't go ahead of a publication that's waiting for an earlier qu
 }
 
 test "a slow query doesn't take publications that overtake it for an old head" with scenarios {
-  with_store(() => {
-    operation = each(1..=last_operation)
-    (answer, receipts) = sim.pause_at_file_operation(
-      operation,
-      5s,
-      () => ok("list"),
-      _ => ok("delete r1; publish; delete r2; publish"),
-    )
+  with_baselined_store(() => {
+    (answer, _) =
+      pause_at_each_operation(() => ok("list"), _ => ok("delete r1; publish; delete r2; publish"))
 
-    if operation == last_operation { expect receipts is none }  // So no operation was left out.
     expect answer == ok("list at {answer.cut(':').0}")
   })
 }
 
 test "a backup keeps a publication waiting, but not the queries that come after it" with scenarios {
-  with_store(() => {
+  with_baselined_store(() => {
     (files, listing) = (files_in("fw"), ok("list"))
     writer = main_host().run_function(() => {
       _lock = io.lock("fw/", shared: true)
@@ -318,11 +267,8 @@ test "a backup keeps a publication waiting, but not the queries that come after 
 }
 
 test "a slow init doesn't erase what someone else publishes meanwhile" with scenarios {
-  scenarios.run(main.main, autostart: false, () => {
-    operation = each(1..=last_operation)
-    (_, receipt) = sim.pause_at_file_operation(
-      operation,
-      5s,
+  with_no_store(() => {
+    (_, receipt) = pause_at_each_operation(
       () => run_command("fw init"),
       _ => {
         expect run_command("fw init").exit_code == 0
@@ -330,7 +276,6 @@ test "a slow init doesn't erase what someone else publishes meanwhile" with scen
       },
     )
 
-    if operation == last_operation { expect receipt is none }  // So no operation was left out.
     if receipt is not none { expect ok("list").starts_with("v1: 1 rule") }
   })
 }

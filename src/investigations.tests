@@ -1,9 +1,7 @@
 // The queries about a span of time, through the real main.
-import server/scenarios {
-  CommandResult, move_clock, read_file_bytes, run_command, wait, write_file,
-}
-import ./commands { failure, lines, ok }
-import ./main
+import server/scenarios { CommandResult, move_clock, run_command, wait, write_file }
+import ./commands { bytes_of, failure, lines, ok, time_of, with_baseline }
+import ./fixtures { with_empty_store }
 
 const low_half = "block from 10.6.0.0/17 to any port any"
 const high_half = "block from 10.6.128.0/17 to any port any"
@@ -14,9 +12,8 @@ const telnet = "allow from 10.0.0.0/8 to any port 22-23"
 const rest = "block from any to any port any"
 
 // Runs a test on six versions, in which a hole was opened at v2 and closed at v4.
-fn with_incident(scene: fn()) {
-  scenarios.run(main.main, autostart: false, () => {
-    expect run_command("fw init") == CommandResult {}
+fn with_closed_hole(scene: fn()) {
+  with_empty_store(() => {
     _ = ok(
       lines([
         "insert {low_half}; insert {high_half}; insert {site_ssh}; insert {ssh}; insert block",
@@ -43,12 +40,8 @@ fn publish_both_families() {
   ]))
 }
 
-fn time_of(version: Int) -> Text {
-  ok("versions").lines()[version - 1].words().get(1) else panic("no time")
-}
-
 test "an audit shows when a hole was open, and not the rules that others hide" with scenarios {
-  with_incident(() => {
+  with_closed_hole(() => {
     options = each("", "--from-beginning")
     expect ok("audit v1 v5 where allow from 10.6.0.0/16 port 22 brief", options)
       == lines(["v1 to v5: 1 stretch", "v2-v3 r3 {site_ssh}"])
@@ -78,7 +71,7 @@ test "an audit shows when a hole was open, and not the rules that others hide" w
 }
 
 test "a stretch has its times, except at the span's own ends" with scenarios {
-  with_incident(() => {
+  with_closed_hole(() => {
     packet = "from 10.6.200.1 to 192.0.2.1 port 22"
     expect ok("audit v1 v6 where {packet}") == lines([
       "v1 to v6: 4 stretches",
@@ -101,7 +94,7 @@ test "a stretch has its times, except at the span's own ends" with scenarios {
 }
 
 test "an audit is exact across IPv4 and IPv6" with scenarios {
-  with_incident(() => {
+  with_closed_hole(() => {
     publish_both_families()
     open = "r10 allow from any to any port any"
     expect ok("audit v7 v9 brief") == lines([
@@ -124,7 +117,7 @@ test "an audit is exact across IPv4 and IPv6" with scenarios {
 }
 
 test "changes lists what each publication did, by version and then by id" with scenarios {
-  with_incident(() => {
+  with_closed_hole(() => {
     expect ok("changes v1 latest brief", each("", "--from-beginning")) == lines([
       "v1 to v6: 8 differences",
       "v2 edited r2 at 2: {high_half} => {high_web}",
@@ -143,7 +136,7 @@ test "changes lists what each publication did, by version and then by id" with s
 }
 
 test "changes keeps a rule that passes the filter just before or just after" with scenarios {
-  with_incident(() => {
+  with_closed_hole(() => {
     expect ok("changes v0 v6 where port 23 brief") == lines([
       "v0 to v6: 8 differences",
       "v1 inserted r1 at 1: {low_half}",
@@ -176,7 +169,7 @@ test "changes keeps a rule that passes the filter just before or just after" wit
 }
 
 test "a span has to go forward, between versions that are published" with scenarios {
-  with_incident(() => {
+  with_closed_hole(() => {
     query = each("audit", "changes")
     expect run_command("fw {query} v3 v2")
       == failure(1, "the span is backwards: v3 is later than v2")
@@ -190,7 +183,7 @@ test "a span has to go forward, between versions that are published" with scenar
 }
 
 test "a span's times get the same clock warnings as a comparison's" with scenarios {
-  with_incident(() => {
+  with_closed_hole(() => {
     move_clock(8760h)
     _ = ok("delete r1; publish")
     move_clock(-8760h)
@@ -211,9 +204,9 @@ test "a span's times get the same clock warnings as a comparison's" with scenari
 }
 
 test "damage within a span is reported, though baselines give both of its ends" with scenarios {
-  with_incident(() => {
-    _ = ok("delete r1; publish", "--baseline-every 1")
-    var log = read_file_bytes("fw/log") else panic("no log")
+  with_closed_hole(() => {
+    _ = ok("delete r1; publish", with_baseline)
+    var log = bytes_of("fw/log")
     log[log.size - 1] ^= 1
     write_file("fw/log", log)
     _ = ok("compare v1 v7")

@@ -1,36 +1,16 @@
 import file_details
 import io
 import time
-import server/scenarios { CommandResult, move_clock, run_command, start_command, wait }
-import server/scenarios { main_host, read_file, read_file_bytes, remove_file, write_file }
-import ./commands { copy_folder, failure, files_in, lines, ok }
-
-const ssh = "allow from 10.0.0.0/8 to any port 22"
-const web = "allow from any to 192.0.2.10 port 80-443"
-const rest = "block from any to any port any"
-
-// Runs a test on a store whose v1 has the three rules above.
-fn with_store(scene: fn()) {
-  scenarios.run(main, autostart: false, () => {
-    expect run_command("fw init") == CommandResult {}
-    expect ok("insert {ssh}\ninsert {web}\ninsert block\npublish")
-      == "published v1, inserting r1 to r3\n"
-    scene()
-  })
-}
-
-fn first_version() -> Text {
-  lines(["v1: 3 rules", "1 r1 {ssh}", "2 r2 {web}", "3 r3 {rest}"])
-}
-
-fn time_of(version: Int) -> Text {
-  ok("versions").lines()[version - 1].words().get(1) else panic("no time")
-}
+import server/scenarios { CommandResult, main_host, move_clock, read_file, read_file_bytes }
+import server/scenarios { remove_file, run_command, start_command, wait, write_file }
+import ./commands { bytes_of, copy_folder, failure, files_in, lines, ok, time_of, with_baseline }
+import ./fixtures { first_version, make_first_format_store, make_two_versions, rest, ssh, web }
+import ./fixtures { with_empty_store, with_no_store, with_three_rules }
 
 fn heading(query: Str) -> Text { ok(query).lines()[0] }
 
 test "a change set becomes the next version, and older ones stay as they were" with scenarios {
-  with_store(() => {
+  with_three_rules(() => {
     expect ok("insert block port 23 first; move r2 after new1; edit r3 allow; delete r1; publish")
       == "published v2, inserting r4\n"
     expect ok("list") == lines([
@@ -47,14 +27,14 @@ test "a change set becomes the next version, and older ones stay as they were" w
 }
 
 test "a filter keeps the rules' order and positions" with scenarios {
-  with_store(() => {
+  with_three_rules(() => {
     expect ok("list where port 443") == lines(["v1: 2 of 3 rules", "2 r2 {web}", "3 r3 {rest}"])
     expect ok("list where allow to 192.0.2.11") == lines(["v1: 1 of 3 rules", "1 r1 {ssh}"])
   })
 }
 
 test "the first match wins, in the order of the version that's asked about" with scenarios {
-  with_store(() => {
+  with_three_rules(() => {
     _ = ok("move r3 first; publish")
     packet = "from 10.1.2.3 to 192.0.2.10 port 443"
     expect ok("match at v1 {packet}") == lines(["v1: allow", "2 r2 {web}"])
@@ -64,7 +44,7 @@ test "the first match wins, in the order of the version that's asked about" with
 }
 
 test "two versions are compared by what stood in each" with scenarios {
-  with_store(() => {
+  with_three_rules(() => {
     _ = ok("insert block port 23; insert block port 25; publish")
     _ = ok("move r4 first; edit r4 port 21; publish; delete r2; insert allow after r1; publish")
     expect ok("compare v2 latest") == lines([
@@ -80,7 +60,7 @@ test "two versions are compared by what stood in each" with scenarios {
 }
 
 test "a rule that stayed put is called moved only if that makes for fewer moves" with scenarios {
-  with_store(() => {
+  with_three_rules(() => {
     _ = ok("move r3 first; move r1 last; publish")
     expect ok("compare v1 v2; compare v2 v1") == lines([
       "v1 to v2: 2 differences",
@@ -102,7 +82,7 @@ test "a rule that stayed put is called moved only if that makes for fewer moves"
 }
 
 test "a trace shows what each publication did to one rule" with scenarios {
-  with_store(() => {
+  with_three_rules(() => {
     _ = ok("insert block before r1; delete r2; publish")
     _ = ok("edit r1 port 1; edit r1 port 2222; move r1 last; publish")
     _ = ok("delete r1; insert allow; delete new1; publish")
@@ -119,7 +99,7 @@ test "a trace shows what each publication did to one rule" with scenarios {
 }
 
 test "a time finds the version that stood then" with scenarios {
-  with_store(() => {
+  with_three_rules(() => {
     wait(1m)
     between = Clock.now()
     wait(1m)
@@ -138,7 +118,7 @@ fn clock_warning(version: Int, asked: Str) -> Text {
 }
 
 test "a clock that goes back doesn't rewrite the past" with scenarios {
-  with_store(() => {
+  with_three_rules(() => {
     move_clock(each(-1h, -2s))
     outcome = run_command("fw 'delete r1; publish'")
     expect outcome.stdout == "published v2\n" and outcome.stderr.contains("the clock is behind")
@@ -149,7 +129,7 @@ test "a clock that goes back doesn't rewrite the past" with scenarios {
 }
 
 test "a query by time warns of a version that a wrong clock may have kept out" with scenarios {
-  with_store(() => {
+  with_three_rules(() => {
     before = Clock.now()
     move_clock(8760h)
     _ = ok("delete r1; publish")
@@ -179,7 +159,7 @@ test "a query by time warns of a version that a wrong clock may have kept out" w
 }
 
 test "changes that aren't published leave no trace" with scenarios {
-  with_store(() => {
+  with_three_rules(() => {
     expect ok("delete r1; list; discard") == first_version()
     expect run_command("fw delete r1") == failure(1, "dropped 1 change without a publish")
     expect run_command("fw publish") == failure(1, "there are no changes to publish")
@@ -192,7 +172,7 @@ test "changes that aren't published leave no trace" with scenarios {
 }
 
 test "a publication has just the changes since the last discard or publish" with scenarios {
-  with_store(() => {
+  with_three_rules(() => {
     _ = ok("delete r1; delete r2; discard; insert allow; list; publish; delete r3; publish")
     expect ok("list")
       == lines(["v3: 3 rules", "1 r1 {ssh}", "2 r2 {web}", "3 r4 allow from any to any port any"])
@@ -201,14 +181,14 @@ test "a publication has just the changes since the last discard or publish" with
 }
 
 test "a comment on the command line ends with its line" with scenarios {
-  with_store(() => {
+  with_three_rules(() => {
     expect run_command("fw 'delete r1 # old\npublish'")
       == CommandResult { stdout: "published v2\n" }
   })
 }
 
 test "nothing on a line runs if it goes on after a carriage return" with scenarios {
-  with_store(() => {
+  with_three_rules(() => {
     complaint = "expected the end of the line after a carriage return, but found"
     hidden = "insert allow port 22 # ssh\rinsert block\npublish\n"
     expect run_command("fw", input: hidden) == failure(2, "line 1: {complaint} \"insert\"")
@@ -224,7 +204,7 @@ test "nothing on a line runs if it goes on after a carriage return" with scenari
 
 test "a change set is refused entirely if someone has since deleted one of its rules"
     with scenarios {
-  with_store(() => {
+  with_three_rules(() => {
     slow = start_command("fw")
     slow.type_text("edit r1 block\ninsert allow before r2\n")
     wait(1s)
@@ -237,8 +217,8 @@ test "a change set is refused entirely if someone has since deleted one of its r
 }
 
 test "a damaged baseline is skipped with a warning, and a damaged log is an error" with scenarios {
-  with_store(() => {
-    _ = ok("delete r1; publish", "--baseline-every 1")
+  with_three_rules(() => {
+    _ = ok("delete r1; publish", with_baseline)
     expected = ok("list")
     expect ok("verify") == "verified the log up to v2, and 1 baseline\n"
 
@@ -257,8 +237,8 @@ test "a damaged baseline is skipped with a warning, and a damaged log is an erro
 }
 
 test "a baseline that can't be read is skipped with a warning" with scenarios {
-  with_store(() => {
-    _ = ok("delete r1; publish", "--baseline-every 1")
+  with_three_rules(() => {
+    _ = ok("delete r1; publish", with_baseline)
     expected = ok("list")
     main_host().edit_disk(disk => disk.denied.push("fw/baseline-2"))
     outcome = run_command("fw list")
@@ -268,7 +248,7 @@ test "a baseline that can't be read is skipped with a warning" with scenarios {
 }
 
 test "a damaged head stops every statement, and is left as it is" with scenarios {
-  with_store(() => {
+  with_three_rules(() => {
     write_file("fw/head", "junk")
     statements = each("list", "verify", "init", "insert block; publish")
     expect run_command("fw '{statements}'")
@@ -279,9 +259,9 @@ test "a damaged head stops every statement, and is left as it is" with scenarios
 
 test "a head from an old backup is reported, and what was published since isn't erased"
     with scenarios {
-  with_store(() => {
-    old_head = read_file_bytes("fw/head") else panic("no head")
-    old_log = read_file_bytes("fw/log") else panic("no log")
+  with_three_rules(() => {
+    old_head = bytes_of("fw/head")
+    old_log = bytes_of("fw/log")
     _ = ok("delete r1; publish; delete r2; publish; delete r3; publish")
     log = read_file_bytes("fw/log")
     write_file("fw/head", old_head)
@@ -298,15 +278,15 @@ test "a head from an old backup is reported, and what was published since isn't 
 }
 
 test "a damaged byte doesn't let an old head erase the whole publications after it" with scenarios {
-  with_store(() => {
-    old_head = read_file_bytes("fw/head") else panic("no head")
-    old_size = (read_file_bytes("fw/log") else panic("no log")).size
+  with_three_rules(() => {
+    old_head = bytes_of("fw/head")
+    old_size = bytes_of("fw/log").size
     for port in 2..=6 {
       _ = ok("insert allow port {port}; publish", "--baseline-every 2")
     }
 
     write_file("fw/head", old_head)
-    var log = read_file_bytes("fw/log") else panic("no log")
+    var log = bytes_of("fw/log")
     log[old_size + 12] = 'X'
     write_file("fw/log", log)
 
@@ -321,10 +301,10 @@ test "a damaged byte doesn't let an old head erase the whole publications after 
 
 test "a leftover that can't be removed gets a warning, and goes with a later publication"
     with scenarios {
-  with_store(() => {
+  with_three_rules(() => {
     // Putting the head back leaves what a kill just before its replacement does.
-    head = read_file_bytes("fw/head") else panic("no head")
-    _ = ok("delete r3; publish", "--baseline-every 1")
+    head = bytes_of("fw/head")
+    _ = ok("delete r3; publish", with_baseline)
     write_file("fw/head", head)
 
     main_host().edit_disk(disk => disk.denied.push("fw/baseline-2"))
@@ -339,7 +319,7 @@ test "a leftover that can't be removed gets a warning, and goes with a later pub
 }
 
 test "a user's file that's named like a baseline is neither removed nor replaced" with scenarios {
-  with_store(() => {
+  with_three_rules(() => {
     names: List<Text> = ["fw/baseline-2", "fw/baseline-4", "fw/baseline-20270106"]
     for name in names { write_file(name, "my notes\n") }
 
@@ -356,7 +336,7 @@ test "a user's file that's named like a baseline is neither removed nor replaced
 }
 
 test "a store has to be made, and only once" with scenarios {
-  with_store(() => {
+  with_three_rules(() => {
     expect run_command("other list") == failure(3, "there is no store here: `init` makes one")
     expect run_command("other", input: "") == run_command("other list")
     expect run_command("fw init") == failure(1, "this folder has a history already")
@@ -364,7 +344,7 @@ test "a store has to be made, and only once" with scenarios {
 }
 
 test "a closed pipe ends a query quietly, but a lost receipt is reported" with scenarios {
-  with_store(() => {
+  with_three_rules(() => {
     reader = start_command("fw list")
     reader.close_output()
     expect reader.wait_for_exit(1m) == 141 and reader.stderr() == ""
@@ -375,12 +355,9 @@ test "a closed pipe ends a query quietly, but a lost receipt is reported" with s
   })
 }
 
-// A store that the first version of the program wrote. Never make it again with a later one.
-const first_format = embed "samples/first_format/"
-
 test "a store in the first format has the same history, and takes publications" with scenarios {
-  scenarios.run(main, autostart: false, () => {
-    for (name, contents) in first_format { write_file("fw/{name}", contents) }
+  with_no_store(() => {
+    make_first_format_store("fw")
     options = each("", "--from-beginning", "--baseline-every 1")
     history = lines([
       "v1 2027-01-06T10:27:28.931112Z 2 changes",
@@ -401,12 +378,6 @@ test "a store in the first format has the same history, and takes publications" 
     expect ok("versions").starts_with(history) and ok(past, options) == answers
     expect ok("verify").starts_with("verified the log up to v4")
   })
-}
-
-fn make_store(folder: Str, action: Str, options: Str) {
-  expect run_command("{folder} init") == CommandResult {}
-  statements = "insert {action} port 22; publish; insert {action} port 23; publish"
-  expect run_command("{folder} {options} '{statements}'").exit_code == 0
 }
 
 fn expect_foreign_log(folder: Str) {
@@ -430,29 +401,29 @@ fn expect_foreign_log(folder: Str) {
 }
 
 test "another store's log answers nothing, and isn't added to" with scenarios {
-  scenarios.run(main, autostart: false, () => {
+  with_no_store(() => {
     options = each("", "--baseline-every 2")
-    make_store("a", "block", options)
-    make_store("b", "allow", options)
-    write_file("a/log", read_file_bytes("b/log") else panic("no log"))
+    make_two_versions("a", "block", options)
+    make_two_versions("b", "allow", options)
+    write_file("a/log", bytes_of("b/log"))
     expect_foreign_log("a")
   })
 }
 
 test "a store in the first format and a later one don't take each other's logs" with scenarios {
-  scenarios.run(main, autostart: false, () => {
-    for (name, contents) in first_format { write_file("fw/{name}", contents) }
-    _ = ok("delete r2; publish", "--baseline-every 1")
-    make_store("a", "block", "--baseline-every 1")
+  with_no_store(() => {
+    make_first_format_store("fw")
+    _ = ok("delete r2; publish", with_baseline)
+    make_two_versions("a", "block", "--baseline-every 1")
     (from, to) = each(("a", "fw"), ("fw", "a"))
-    write_file("{to}/log", read_file_bytes("{from}/log") else panic("no log"))
+    write_file("{to}/log", bytes_of("{from}/log"))
     expect_foreign_log(to)
   })
 }
 
 test "a store that's copied whole works as before" with scenarios {
-  scenarios.run(main, autostart: false, () => {
-    make_store("a", "block", "--baseline-every 2")
+  with_no_store(() => {
+    make_two_versions("a", "block", "--baseline-every 2")
     copy_folder("a", "fw")
     expect ok("list at v1; list") == run_command("a 'list at v1; list'").stdout
     expect ok("delete r1; publish; verify")
@@ -461,8 +432,8 @@ test "a store that's copied whole works as before" with scenarios {
 }
 
 test "a store's files may be links to other places in its folder" with scenarios {
-  scenarios.run(main, autostart: false, () => {
-    make_store("fw", "block", "--baseline-every 2")
+  with_no_store(() => {
+    make_two_versions("fw", "block", "--baseline-every 2")
     main_host().run_function(() => {
       io.make_folders("fw/kept")
       folder = io.Folder.open_to_edit("fw")
@@ -479,7 +450,7 @@ test "a store's files may be links to other places in its folder" with scenarios
 }
 
 test "a link to nothing that's named like a baseline gets no warning" with scenarios {
-  with_store(() => {
+  with_three_rules(() => {
     main_host().run_function(() => {
       file_details.make_symlink_below(io.Folder.open_to_edit("fw"), "baseline-9", "nowhere")
     })
@@ -490,8 +461,7 @@ test "a link to nothing that's named like a baseline gets no warning" with scena
 
 test "one store goes through changes, queries and refusals, and then loses its files"
     with scenarios {
-  scenarios.run(main, autostart: false, () => {
-    expect run_command("fw init") == CommandResult {}
+  with_empty_store(() => {
     secure_web = "allow from ::/0 to 2001:db8::/32 port 80-443"
     low_ports = "block from any to any port 0-1023"
     statements = lines([

@@ -1,23 +1,14 @@
 // Somebody puts another folder in the store's place while a run is under way.
 import file_details
 import io
-import sim
-import server/scenarios { CommandResult, main_host, run_command, start_command, wait }
-import server/scenarios { write_file }
-import ./commands { copy_folder, failure, files_in, lines, ok }
-import ./main
-
-// This is more file operations than one run makes.
-const last_operation = 130
+import server/scenarios { CommandResult, main_host, run_command, start_command, wait, write_file }
+import ./commands { copy_folder, failure, files_in, init, lines, ok, pause_at_each_operation }
+import ./fixtures { make_first_format_store, with_empty_store, with_no_store }
 
 const different_store =
   "the folder now holds a different store from the one that this run began with"
 
-fn ok_in(folder: Str, statements: Str) -> Text {
-  outcome = run_command("{folder} --baseline-every 2", input: statements)
-  expect outcome.stderr == "" and outcome.exit_code == 0
-  outcome.stdout
-}
+const some_baselines = "--baseline-every 2"
 
 fn swap_folders() {
   main_host().run_function(() => {
@@ -28,22 +19,14 @@ fn swap_folders() {
 
 test "a restore doesn't erase the versions of a newer copy that's put in place meanwhile"
     with scenarios {
-  scenarios.run(main.main, autostart: false, () => {
-    expect run_command("fw init") == CommandResult {}
+  with_empty_store(() => {
     _ = ok("insert allow; publish")
     copy_folder("fw", "new")
-    _ = ok_in("new", "insert block first; publish; delete r1; publish")
-    history = ok_in("new", "versions")
+    _ = ok("insert block first; publish; delete r1; publish", some_baselines, "new")
+    history = ok("versions", some_baselines, "new")
 
-    operation = each(1..=last_operation)
-    (_, swapped) = sim.pause_at_file_operation(
-      operation,
-      5s,
-      () => run_command("fw restore v0"),
-      _ => swap_folders(),
-    )
+    (_, swapped) = pause_at_each_operation(() => run_command("fw restore v0"), _ => swap_folders())
 
-    if operation == last_operation { expect swapped is none }  // So no operation was left out.
     if swapped is none { return }
     expect ok("versions").starts_with(history)
     expect ok("list at v3") == lines(["v3: 1 rule", "1 r2 block from any to any port any"])
@@ -62,17 +45,17 @@ type Replacement = newer_copy | unrelated | no_store
 
 // Makes the folders `first` and `second`. Each has a half-saved file, for a publication to remove.
 fn make_folders(first: Str, second: Str, run: Run, replacement: Replacement) {
-  expect run_command("seed init") == CommandResult {}
-  _ = ok_in("seed", "insert allow port 1; publish")
+  init("seed")
+  _ = ok("insert allow port 1; publish", some_baselines, "seed")
   if run is not :init { copy_folder("seed", first) }
   match replacement {
     :newer_copy => copy_folder("seed", second)
-    :unrelated => expect run_command("{second} init") == CommandResult {}
+    :unrelated => init(second)
     :no_store => {}
   }
 
   if replacement is not :no_store {
-    _ = ok_in(second, "insert block port 2; publish; insert block port 3; publish")
+    _ = ok("insert block port 2; publish; insert block port 3; publish", some_baselines, second)
   }
 
   for folder in [first, second] {
@@ -85,7 +68,7 @@ data Effect { outcome: CommandResult, names: List<Text>, answers: CommandResult 
 
 fn effect_on(folder: Str, outcome: CommandResult) -> Effect {
   answers = run_command("{folder} 'changes v0 latest brief; verify'")
-  Effect { outcome, names: files_in(folder).map(file => file.0), answers }
+  Effect { outcome, names: files_in(folder).keys(), answers }
 }
 
 fn undisturbed_effect(folder: Str, run: Run) -> Effect {
@@ -103,7 +86,7 @@ fn link_to(folder: Path) {
 test "whenever its folder is replaced, a statement acts wholly on one and leaves the other alone"
     with scenarios {
   set_time_limit(120s)
-  scenarios.run(main.main, autostart: false, () => {
+  with_no_store(() => {
     (run, replacement, is_link) = (each(Run.all), each(Replacement.all), each(false, true))
     first = if is_link { "old" } else { "fw" }
     make_folders(first, "new", run, replacement)
@@ -111,15 +94,11 @@ test "whenever its folder is replaced, a statement acts wholly on one and leaves
     (old_files, new_files) = (files_in(first), files_in("new"))
     (on_old, on_new) = (undisturbed_effect(first, run), undisturbed_effect("new", run))
 
-    operation = each(1..=last_operation)
-    (outcome, swapped) = sim.pause_at_file_operation(
-      operation,
-      5s,
+    (outcome, swapped) = pause_at_each_operation(
       () => run_command("fw {run.arguments}"),
       _ => if is_link { link_to("new") } else { swap_folders() },
     )
 
-    if operation == last_operation { expect swapped is none }  // So no operation was left out.
     if swapped is none { return }
     second = if is_link { "new" } else { "fw" }
     if replacement is :unrelated and outcome == failure(3, different_store) {
@@ -133,7 +112,7 @@ test "whenever its folder is replaced, a statement acts wholly on one and leaves
 }
 
 test "a change set isn't published into an unrelated store that's put in place" with scenarios {
-  scenarios.run(main.main, autostart: false, () => {
+  with_no_store(() => {
     make_folders("fw", "new", :publish, :unrelated)
     files = files_in("new")
     user = start_command("fw")
@@ -148,25 +127,22 @@ test "a change set isn't published into an unrelated store that's put in place" 
   })
 }
 
-// A store from before there were ids.
-const first_format = embed "samples/first_format/"
-
 type Lineage = first | second | no_id
 
 // Stores of one lineage are copies, which have then gone their own ways.
 fn make_store_of(lineage: Lineage, folder: Str) {
   if lineage is :no_id {
-    for (name, contents) in first_format { write_file("{folder}/{name}", contents) }
+    make_first_format_store(folder)
   } else {
-    expect run_command("{lineage.name} init") == CommandResult {}
+    init(lineage.name)
     copy_folder(lineage.name, folder)
   }
 
-  _ = ok_in(folder, "insert block port {folder.size}; publish")
+  _ = ok("insert block port {folder.size}; publish", some_baselines, folder)
 }
 
 test "a run goes on in a replacement just when that's the store that it began with" with scenarios {
-  scenarios.run(main.main, autostart: false, () => {
+  with_no_store(() => {
     (began_with, replacement) = (each(Lineage.first, Lineage.no_id), each(Lineage.all))
     make_store_of(began_with, "fw")
     make_store_of(replacement, "new")

@@ -1,8 +1,7 @@
 // Putting a past version back, through the real main.
-import server/scenarios { CommandResult, move_clock, run_command, start_command, wait }
-import server/scenarios { read_file_bytes, write_file }
-import ./commands { failure, lines, ok }
-import ./main
+import server/scenarios { CommandResult, move_clock, run_command, start_command, wait, write_file }
+import ./commands { bytes_of, failure, lines, ok, with_baseline }
+import ./fixtures { with_empty_store }
 
 const database = "block from any to 10.20.0.0/24 port any"
 const ssh = "allow from 10.0.0.0/8 to any port 22"
@@ -16,9 +15,8 @@ fn good_rules(version: Int) -> Text {
 }
 
 // Runs a test on three versions, of which only v1 is good.
-fn with_incident(scene: fn()) {
-  scenarios.run(main.main, autostart: false, () => {
-    expect run_command("fw init") == CommandResult {}
+fn with_two_mistakes(scene: fn()) {
+  with_empty_store(() => {
     _ = ok(lines([
       "insert {database}; insert {ssh}; insert {web}; insert block; publish",
       "move r1 after r3; edit r2 from any; publish",
@@ -30,7 +28,7 @@ fn with_incident(scene: fn()) {
 
 test "a restore publishes a past version's rules, as the differences that compare lists"
     with scenarios {
-  with_incident(() => {
+  with_two_mistakes(() => {
     past = ok("list at v1; list at v2; list at v3")
     options = each("", "--from-beginning", "--baseline-every 1")
     expect ok("restore v1\nlist\ncompare v1 latest", options)
@@ -54,7 +52,7 @@ test "a restore publishes a past version's rules, as the differences that compar
 }
 
 test "a restore that's refused publishes nothing" with scenarios {
-  with_incident(() => {
+  with_two_mistakes(() => {
     _ = ok("restore v1")
     versions = ok("versions")
     expect run_command("fw restore v1")
@@ -72,7 +70,7 @@ test "a restore that's refused publishes nothing" with scenarios {
 }
 
 test "a run may restore once it has discarded or published, and then go on" with scenarios {
-  with_incident(() => {
+  with_two_mistakes(() => {
     expect ok("edit r3 port 8443; publish; restore v1") == lines(["published v4", "published v5"])
     expect ok("edit r3 port 8443; discard\nrestore v2\ninsert allow port 53 first; publish\nlist")
       == lines([
@@ -89,7 +87,7 @@ test "a run may restore once it has discarded or published, and then go on" with
 }
 
 test "restoring v0 leaves no rules" with scenarios {
-  with_incident(() => {
+  with_two_mistakes(() => {
     when = each("v0", "2001-01-01T00:00:00Z")
     expect ok("restore {when}\nlist\nlist at v1", each("", "--from-beginning"))
       == "published v4\nv4: 0 rules\n{good_rules(1)}"
@@ -98,7 +96,7 @@ test "restoring v0 leaves no rules" with scenarios {
 
 test "a deleted rule comes back in its place with a new id, and its old one stays refused"
     with scenarios {
-  with_incident(() => {
+  with_two_mistakes(() => {
     slow = start_command("fw")
     slow.type_text("edit r1 allow\n")
     wait(1s)
@@ -126,7 +124,7 @@ test "a deleted rule comes back in its place with a new id, and its old one stay
 }
 
 test "a restore by time gets the clock warning that a list does" with scenarios {
-  with_incident(() => {
+  with_two_mistakes(() => {
     move_clock(8760h)
     _ = ok("restore v1")
     move_clock(-8760h)
@@ -148,14 +146,14 @@ test "a restore by time gets the clock warning that a list does" with scenarios 
 }
 
 test "a restore that fails has the exit codes of a publication" with scenarios {
-  with_incident(() => {
+  with_two_mistakes(() => {
     writer = start_command("fw restore v1")
     writer.close_output()
     expect writer.wait_for_exit(1m) == 4 and writer.stderr().starts_with("rulehist: published v4,")
 
     // The latest version is read from its baseline, so only the restore meets the damage.
-    _ = ok("delete r1; publish", "--baseline-every 1")
-    var log = read_file_bytes("fw/log") else panic("no log")
+    _ = ok("delete r1; publish", with_baseline)
+    var log = bytes_of("fw/log")
     log[20] ^= 1
     write_file("fw/log", log)
     expect run_command("fw restore v1") == failure(3, "the log is damaged at v1")

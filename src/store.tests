@@ -2,6 +2,7 @@ import clock { FakeClock }
 import system { FakeDisk }
 import ./model { Model, Step, first_steps }
 import ./rule { Action, Rule }
+import ./samples
 
 with Fs, Disk, FileInfo, FileControl = FakeDisk.new()
 
@@ -379,11 +380,9 @@ test "a later publication is found wherever it lies in a search's pieces" {
   expect store.head() fails Problem.outdated_head(0, 0)
 }
 
-const first_format_log: [u8] = embed "samples/first_format/log"
-
 test "a later publication in the first format is found behind damage" {
   store = store_without_id()
-  var log = copy first_format_log
+  var log = samples.first_format_log()
   log[0] ^= 1
   io.save("fw/log", log)
   expect store.head() fails Problem.outdated_head(0, 0)

@@ -1,14 +1,7 @@
 // The statements that are given as WORDs on the command line.
 import server/scenarios { CommandResult, run_command }
 import ./commands { failure, lines, ok }
-import ./main
-
-fn with_store(scene: fn()) {
-  scenarios.run(main.main, autostart: false, () => {
-    expect run_command("fw init") == CommandResult {}
-    scene()
-  })
-}
+import ./fixtures { ssh, with_empty_store }
 
 fn empty_word(number: Int) -> CommandResult { failure(2, "word {number} is empty") }
 
@@ -17,7 +10,7 @@ fn open_comment(number: Int) -> CommandResult {
 }
 
 test "an empty word, or a comment that would hide a word, stops every statement" with scenarios {
-  with_store(() => {
+  with_empty_store(() => {
     expect run_command("fw 'insert allow; publish # ssh' '; insert block; publish'")
       == open_comment(1)
     expect run_command("fw insert allow '# office' from 10.0.0.0/8 '\npublish'") == open_comment(3)
@@ -30,8 +23,7 @@ test "an empty word, or a comment that would hide a word, stops every statement"
 }
 
 test "a comment may end within its word, or be in the last one" with scenarios {
-  with_store(() => {
-    ssh = "allow from 10.0.0.0/8 to any port 22"
+  with_empty_store(() => {
     expect run_command("fw 'insert {ssh} # ssh\n' 'insert block;' 'publish # done; delete r1'")
       == CommandResult { stdout: "published v1, inserting r1 to r2\n" }
     expect run_command("fw 'list # all of them' --from-beginning").stdout
@@ -64,7 +56,7 @@ type Words = List<Word> where 1 <= it.size <= 3
 
 test "a run that isn't refused does all that each of its words does alone" (drawn: Words)
     with scenarios {
-  with_store(() => {
+  with_empty_store(() => {
     words = drawn.map(word => word.map(piece => "{piece.typed}").join(""))
     var expected = CommandResult {}
     for index, word in words {

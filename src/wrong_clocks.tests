@@ -2,7 +2,7 @@
 import time
 import server/scenarios { move_clock, run_command }
 import ./commands { ok }
-import ./main
+import ./fixtures { with_empty_store }
 
 // How many hours the clock is off at each publication.
 type Offset = Int where -2 <= it <= 2
@@ -26,8 +26,7 @@ test "a time warns of the first version that it leaves out though the clock had 
   interval: Interval,
 ) with scenarios {
   set_time_limit(120s)
-  scenarios.run(main.main, autostart: false, () => {
-    expect run_command("fw init").exit_code == 0
+  with_empty_store(() => {
     var warned = List<Bool>(), offset = 0
     for next_offset in offsets {
       move_clock(1h * (next_offset - offset))
