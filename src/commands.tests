@@ -20,6 +20,9 @@ pub fn failure(exit_code: Int, message: Str) -> CommandResult {
 
 pub fn lines(texts: [Str]) -> Text { texts.map(text => "{text}\n").join("") }
 
+// The first line of a query's answer.
+pub fn heading(query: Str) -> Text { ok(query).lines()[0] }
+
 pub fn time_of(version: Int) -> Text {
   ok("versions").lines()[version - 1].words().get(1) else panic("no time")
 }

@@ -1,7 +1,7 @@
 // The statements that are given as WORDs on the command line.
 import server/scenarios { CommandResult, run_command }
 import ./commands { failure, lines, ok }
-import ./fixtures { ssh, with_empty_store }
+import ./fixtures { ssh, with_empty_store, with_three_rules }
 
 fn empty_word(number: Int) -> CommandResult { failure(2, "word {number} is empty") }
 
@@ -39,6 +39,13 @@ test "a comment may end within its word, or be in the last one" with scenarios {
         "1 r1 {ssh}",
         "2 r4 block from any to any port any",
       ])
+  })
+}
+
+test "a comment on the command line ends with its line" with scenarios {
+  with_three_rules(() => {
+    expect run_command("fw 'delete r1 # old\npublish'")
+      == CommandResult { stdout: "published v2\n" }
   })
 }
 
