@@ -1,16 +1,23 @@
 # rulehist
 
-A crash-safe storage engine that keeps the history of a firewall's ordered rules, and says exactly
-how they stood at any past version or time. It's written in Stet. To build it:
+After an incident, a network administrator needs to know what the firewall's rules were at the time.
+`rulehist` keeps the history of those rules, and says exactly how they stood at any past version or
+time. Each rule allows or blocks traffic by address and port, and the first one that matches a
+packet wins, so their order is part of the history.
+
+You gather insertions, edits, moves and deletions into a *change set*, and publish it as the next
+*version*. The history lives in a folder, called a *store*, and survives a crash at any moment.
+
+## Getting started
+The program is written in Stet. These commands build it, put it on your PATH, and move to an empty
+folder, where you can run this page's examples in order:
 
     stet build -o tmp/rulehist
+    export PATH="$PWD/tmp:$PATH"
+    cd "$(mktemp -d)"
 
-## Using it
-`rulehist STORE [WORD...]` runs the statements on its command line, or else those on standard input,
-against the folder STORE. A semicolon or a new line ends a statement, and `#` starts a comment.
-Lines may end in CR LF, but a line with anything but blanks after a carriage return is malformed,
-and none of it runs. WORDs are joined with spaces. If one is empty or only blanks, or ends inside a
-comment while another follows, the command line is malformed, and no statement runs.
+This example makes a store called `fw`, publishes two versions, and asks about them. Each rule gets
+an id such as `r1`, and a listed rule shows its position before its id.
 
     $ rulehist fw init
     $ rulehist fw 'insert block; insert allow from 10.0.0.0/8 port 22 before new1; publish'
@@ -35,6 +42,10 @@ comment while another follows, the command line is malformed, and no statement r
     $ rulehist fw list at 2001-01-01T00:00:00Z
     v0: 0 rules
 
+## Statements
+`rulehist STORE [WORD...]` runs the statements on its command line, or else those on standard input,
+against the folder STORE. A semicolon or a new line ends a statement, and `#` starts a comment.
+
 | Statement | What it does |
 |-|-|
 | `init` | Makes the store (alone, on the command line) |
@@ -53,10 +64,16 @@ comment while another follows, the command line is malformed, and no statement r
 | `verify` | Reads the whole log, and checks each baseline against a replay from the beginning |
 
 - PARTS are any of `allow` or `block`, `from ADDRESSES`, `to ADDRESSES` and `port PORTS`.
-- ADDRESSES is `any`, or an IPv4 or IPv6 address or network. PORTS is `any`, `22` or `80-90`.
+- ADDRESSES is `any`, or an IPv4 or IPv6 address or network. An address such as `::ffff:10.0.0.1`
+  counts as IPv4, so it isn't in `::/0`.
+- PORTS is `any`, a port such as `22`, or a range such as `80-90`.
 - PLACE is `first`, `last`, `before RULE` or `after RULE`.
 - RULE is an ID such as `r7`, or `new1` for the first insertion in this change set, and so on.
 - WHEN is `latest`, a version such as `v3`, or a time with its zone, such as `2027-01-06T09:30:00Z`.
+
+Lines may end in CR LF, but a line with anything but blanks after a carriage return is malformed,
+and none of it runs. WORDs are joined with spaces. If one is empty or only blanks, or ends inside a
+comment while another follows, the command line is malformed, and no statement runs.
 
 A change set lives only in the memory of the run that gathers it, and several people can gather and
 publish at once. It's safe on the disk when `published` is printed. A run stops at its first error,
@@ -65,15 +82,31 @@ waiting publication go first: beside 32 endless batches of `match`, a restore to
 
 | Exit code | Meaning |
 |-|-|
-| 1 | Refused: a deleted rule, an unknown rule or version, a backwards span, nothing to restore, or changes left unpublished |
+| 1 | A statement was refused, as for a deleted rule, an unknown rule or version, a backwards span or nothing to restore, or changes were left unpublished |
 | 2 | A statement or an option is malformed |
 | 3 | The store is missing, damaged or a different one, or can't be read or written |
 | 4 | A publication may have been made, but couldn't be confirmed. Look before you send it again |
 
 ## Investigating an incident
-Could anything reach the database network, 10.20.0.0/24? In this store, r1 blocks it and hides r2.
+Could anything reach the database network, 10.20.0.0/24? In this second store, r1 blocks that
+network, and so hides r2. Three more versions follow:
+
+    $ rulehist db init
+    $ rulehist db <<END
+    insert block to 10.20.0.0/24
+    insert allow from 10.0.0.0/8 to 10.20.0.0/24 port 5432
+    insert block; publish
+    move r2 first; publish
+    insert allow port 443 before r3; publish
+    move r2 after r1; publish
+    END
+    published v1, inserting r1 to r3
+    published v2
+    published v3, inserting r4
+    published v4
+
 `compare` shows nothing wrong, but `audit` finds a hole, and `changes` finds what opened and closed
-it.
+it:
 
     $ rulehist db compare v1 v4
     v1 to v4: 1 difference
@@ -100,20 +133,21 @@ before or just after the publication. In both queries, `brief` leaves out the ti
 
 With 5,000 rules and 2,000 small publications, in made-up histories, all the changes took 0.2 s. An
 audit of one network and port over the whole history took up to 2 s, one of all traffic at one
-version up to 3 s, and one of all traffic over the whole history up to 6 s. These audits are slow:
-- Those whose traffic overlaps very many rules, since the time grows with the square of their
-  number. With 100,000 rules, all traffic at one version took 22 s, and one network and port 0.4 s.
-- Those where thousands of broad rules are hidden only by thousands of narrow ones together, since
-  each takes a search of its own. That's the 3 s above, and a more tangled set could take longer.
-- Those where many different holes each uncover thousands of rules, even if `allow` or `block`
-  leaves those out. One network and port took 31 s when 1,000 holes each uncovered 2,952 rules.
+version up to 3 s, and one of all traffic over the whole history up to 6 s. An audit is slow
+in three cases:
+- Its traffic overlaps very many rules, since the time grows with the square of their number. With
+  100,000 rules, all traffic at one version took 22 s, and one network and port 0.4 s.
+- Thousands of broad rules are hidden only by thousands of narrow ones together, since each takes a
+  search of its own. That's the 3 s above, and a more tangled set could take longer.
+- Many different holes each uncover thousands of rules, even if `allow` or `block` leaves those out.
+  One network and port took 31 s when 1,000 holes each uncovered 2,952 rules.
 
 A narrower network or port range helps with all of them, and a shorter span with the last.
 
 ## Putting a past version back
 `restore` publishes a new version that has the rules of WHEN, with the same contents and in the same
-order. It needs no `publish`, and is refused while the run has unpublished changes. Here r3 was
-deleted and r2 moved by mistake:
+order. It needs no `publish`, and is refused while the run has unpublished changes. Here, back in
+`fw`, r3 is deleted and r2 is moved by mistake:
 
     $ rulehist fw 'delete r3; move r2 last; publish'
     published v3
@@ -148,8 +182,9 @@ warning on standard error names the first such version. A query by version or `l
 that warning. The limit is that a wrong clock shows only once a publication finds it behind.
 
 ## The files
-`log` has every publication, `head` says how much of it is published and which versions kept a
-reading, and `baseline-N` is a full copy of version N. All have checksums.
+A store has three kinds of file, all with checksums. `log` has every publication, and `head` says
+how much of it is published and which versions kept a reading of the clock. `baseline-N` is a full
+copy of version N, so that a query needn't replay the log from the beginning.
 
 ### Backing up and replacing a store
 To back up a store that's in use, hold its lock, as in `flock -s fw cp -a fw backup`, and restore
@@ -205,36 +240,29 @@ there were ids. This program reads and adds to those older stores, but once it h
 store, an older program can't read it.
 
 ## What's proved
-These are about the statements that finish. It isn't proved that the program never panics or hangs.
-
-The proofs about the history suppose that nothing else changes the files in the store's folder while
-a statement runs.
+The proofs are about statements that finish, so it isn't proved that the program never panics or
+hangs. Those about the history suppose that the store's files are in today's format, and that
+nothing else changes them while a statement runs. The next section has what's only tested, under the
+same headings.
 
 **Queries**
 - A version or a time loads the rules that stood then, just as a replay from the beginning makes
   them, whichever baselines are there, missing or fail their checksums. A published version always
-  loads, unless a file can't be read. That a missing or unreadable baseline never stops it is only
-  tested.
-- That proof supposes that the head and the log are undamaged, and that a baseline with a right
-  checksum holds what was saved there. It covers only the loading. That each query loads the
-  versions that you asked for, and what it then prints, is only tested.
+  loads, unless a file can't be read. This supposes that the head and the log are undamaged, and
+  that a baseline with a right checksum holds what was saved there.
 - Given an undamaged head, no rules are loaded from a baseline or a publication that has another
-  store's id. That `verify` and `publish` refuse another store's log, and that each store gets its
-  own id, is only tested.
+  store's id.
 - Given an undamaged head and log, the check for a wrong clock finds the right version, if there is
   one: the first that's dated after the query's time, but whose kept reading is at or before it.
-  That queries then print the warning, and only for a time, is only tested.
 - Given an undamaged log, `verify` passes only if every baseline that the head lists has its true
   time and place in the log, and is either gone or equal to a replay from the beginning. The head's
-  summary of the kept readings has to be right too. That a sound store passes is only tested.
+  summary of the kept readings has to be right too.
 - A rule matches just the packets whose addresses are in its networks and whose port is in its
-  range, and `match` picks the first rule that does. An address such as `::ffff:10.0.0.1` counts as
-  IPv4, so it isn't in `::/0`. A rule passes a filter just when it has the filter's action, if there
-  is one, and some packet fits both. That's for every network that can be typed. That a word is read
-  as the network or ports that it spells is only tested.
+  range, and `match` picks the first rule that does. A rule passes a filter just when it has the
+  filter's action, if there is one, and some packet fits both. That holds for every network that can
+  be typed.
 - At each version, an audit finds just the rules that `match` gives for some packet of the traffic,
-  and it finds unmatched packets just when there are some. Keeping one action's rules, joining
-  versions into stretches, and their order and times are only tested.
+  and it finds unmatched packets just when there are some.
 
 **Changes**
 - `publish` is given just the changes since the last `publish` or `discard`, in order.
@@ -249,45 +277,54 @@ a statement runs.
   what's proved of a publication's lock, time and writing holds for it too.
 
 **Writing**
+- Only `init`, `publish` and `restore` write.
 - A publication logs its change set right after the latest version, and any baseline that it saves
-  is the version that results. Its head adds only those, and any kept reading. Such writes leave an
-  undamaged history undamaged, with its earlier versions unchanged. That's proved for one
-  publication at a time. That the files then keep that history from run to run, through a crash too,
-  is only tested.
-- A publication opens one folder, and writes nothing by a path. That it reads from that same folder,
-  and that `init` and queries keep to one too, is only tested.
-- A run looks up its store's id once, and a query or a publication goes ahead only with a head that
-  has that id.
+  is the version that results. Its head adds only those, and any kept reading. The writes of one
+  such publication leave an undamaged history undamaged, with its earlier versions unchanged.
 - A publication is acknowledged only after the log has been synced and then the head has been saved.
-  Only `init`, `publish` and `restore` write.
 - If the head is an older copy that lacks two or more of the publications in a sound, readable log,
-  nothing is answered or published. That whole publications are also found in a damaged log, and
-  that no crash leaves such a head, is only tested. A head that lacks just one is taken for a crash,
-  and the next publication erases that one without a warning.
+  nothing is answered or published.
 - Clearing leftovers never picks a baseline that the head lists, and removes a `baseline-N` only
   after reading it as a whole baseline of version N. A new baseline is saved only by a call that
-  replaces nothing. That all leftovers are found is only tested.
+  replaces nothing.
+
+**Sharing a store**
 - A query takes a lock before it reads the head, and a publication takes an exclusive one before it
-  reads the head or the clock. That it's the folder's lock, and is held for long enough, is only
-  tested.
+  reads the head or the clock.
+- A publication opens one folder, and writes nothing by a path.
+- A run looks up its store's id once, and a query or a publication goes ahead only with a head that
+  has that id.
 
 ## What's only tested
-- Recovery from a kill, a power cut or a failing disk at each file operation, including a
-  baseline's, in simulation, and from real kills of the built program. That includes the exit code,
-  and that the next publication erases what an unpublished one wrote.
-- Users who act at the same time, and that a query for a past time gives the same answer during a
-  publication as after it. That queries don't hold up a publication, and that a backup does.
-- Replacing the folder, by a rename or a link, before each of a statement's file operations.
-- That damaged files are noticed: changed at random, cut short, or with right checksums and a wrong
-  sequence of versions.
-- That traces, the rules that `compare` calls moved, and what `match` and `list where` print, agree
-  with plain models. So do an audit's stretches and the lines of `changes`, from a baseline or from
-  the beginning.
-- That a restore goes through whenever there are differences, that its changes are those that
-  `compare` lists, and which ids its rules get. The tests of crashes and other users cover it too.
-- Reading what an earlier program wrote. The proofs about a store's history suppose that its files
-  are in today's format.
-- The query language, comparisons and all else that's printed.
+**Queries**
+- Statements are read as they're spelled, including their networks and ports. Each query loads the
+  versions that you asked for, and prints the right text, with the clock's warning only for a time.
+- Traces, the rules that `compare` calls moved, and what `match` and `list where` print agree with
+  plain models. So do the lines of `changes`, and an audit's stretches, with their order, their
+  times and the choice of one action's rules, from a baseline or from the beginning.
+- A missing or unreadable baseline never stops a query, and a sound store passes `verify`.
+
+**Changes**
+- A restore goes through whenever there are differences. Its changes are those that `compare` lists,
+  and its rules get the right ids.
+
+**Writing**
+- The files keep the history from run to run, through a crash too. The tests simulate a kill, a
+  power cut and a failing disk at each file operation of a publication or a restore, including a
+  baseline's, and check the exit code. They also kill the built program.
+- The next publication finds and erases all that an unpublished one wrote, and no crash leaves a
+  head that's refused as old.
+- Damaged files are noticed, whether they're changed at random, cut short, or have right checksums
+  and a wrong sequence of versions. An old head is noticed even if the log is damaged.
+- Each store gets its own id, and `verify` and `publish` refuse another store's log.
+- A store that an earlier program wrote has the same history, and takes publications.
+
+**Sharing a store**
+- The lock is the folder's, and is held for long enough, so users who act at once seem to take
+  turns. A query for a past time gives the same answer during a publication as after it.
+- Queries don't hold up a publication, and a backup does.
+- Every statement reads and writes just one folder, even if that's replaced, by a rename or a link,
+  before any one of its file operations.
 
 ## What's checked as it runs
 Checksums, a baseline's version and time, and the sequence of versions in the log, up to the one
@@ -299,3 +336,9 @@ Every restore checks, before it writes anything, that its changes give the rules
 order, and panics if they don't. Given an undamaged store, that check is proved to be made against
 the version that stood then. It's also proved that in a version that passes it, `match` gives every
 packet the same action as at WHEN, or no rule where there was none.
+
+## Working on it
+`stet prove --thorough` proves the claims, and `stet test --thorough --scripts` runs the tests,
+which include this page's examples. src/main.stet is the command, and src/store.stet leads to the
+code that keeps the files. NOTES.md has the rules that must always hold, and the finer ones that
+this page leaves out.
