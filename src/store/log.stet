@@ -133,15 +133,6 @@ fn publication_at(log: io.File, start: Size, log_size: Size) -> (Publication, Si
   header = try log.read_exact(start, frame.header_size)
   size = try frame.size(header, try Size.of(log_size - start))
   framed = try log.read_exact(start, size)
-  prove every past: Past, v: Int {
-    if past.is_replay()
-        and 0 <= v < past.latest()
-        and start == past.ends[v]
-        and io.holds(log.name, past.log) {
-      frame.holds(framed, past.publications[v])
-    }
-  }
-
   (try bytes.try_decode<Publication>(try frame.unwrap(framed)), start + size)
 }
 

@@ -61,7 +61,7 @@ pub fn OpenStore.checked_view(self) -> View {
   View { folder: @folder, head: lock_and_read_checked_head(@folder, :store(@id)) }
 }
 
-inline fn open_folder(path: Path, open: fn(Path) -> Folder fails io.Error) -> Folder {
+fn open_folder(path: Path, open: fn(Path) -> Folder fails io.Error) -> Folder {
   open(path) catch io.Error { reason: :missing, .. } { fail Problem.not_a_store }
 }
 
